@@ -1,0 +1,50 @@
+// Compares street names as a driver would, ignoring case, accents, punctuation and abbreviations.
+import text_search
+
+const abbreviations: List<(Text, Text)> = [
+  ("Street", "St"),
+  ("Road", "Rd"),
+  ("Lane", "Ln"),
+  ("Avenue", "Ave"),
+  ("Drive", "Dr"),
+  ("Crescent", "Cres"),
+  ("Square", "Sq"),
+  ("Place", "Pl"),
+  ("Terrace", "Ter"),
+]
+
+// Outside ASCII, everything counts but the curly apostrophe, so that no script loses its marks.
+fn is_part_of_word(char: Char) -> Bool {
+  char is 'a'..='z' | '0'..='9' or (Int(char) > 127 and char != '’')
+}
+
+// Returns the words in lower case, without accents or punctuation.
+pub fn words(text: Str) -> List<Text> {
+  var plain = ""
+  for char in text_search.fold(text).chars {
+    if char.is_space() or char == '-' {
+      plain.push(' ')
+    } else if is_part_of_word(char) {
+      plain.push_char(char)
+    }
+  }
+
+  plain.words().map(word => "{word}")
+}
+
+fn in_full(word: Str) -> Text {
+  (long, _) =
+    abbreviations.first_where(((_, short)) => short.equals_no_case_ascii(word)) else return word
+  long.lower_ascii()
+}
+
+// Two names with the same key are the same name. It's empty if the name can't be typed.
+pub fn key(name: Str) -> Text { words(name).map(word => in_full(word)).join(" ") }
+
+test key {
+  "  St. John’s   RD" => "street johns road"
+  "Rue de l'Église"   => "rue de leglise"
+  "Stratford-on-Avon" => "stratford on avon"
+  "5th Ave"           => "5th avenue"
+  "?!"                => ""
+}
