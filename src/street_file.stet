@@ -1,5 +1,6 @@
 // Reads a town from a street file. README.md describes the format.
 import unicode
+import ./moves
 import ./names
 import ./town { Coordinate, JunctionId, Landmark, Point, Town, Turn }
 
@@ -116,5 +117,12 @@ fn Reader.check_whole_town(self) {
 
   if Set.of(@town.landmarks.map(landmark => landmark.at)).size < 2 {
     fail Invalid { line: none, reason: "a trip needs two landmarks at different junctions" }
+  }
+
+  if moves.find_trap(@town) is some(trap) {
+    labels = @junctions.keys()
+    side = if trap.position.came_from is some(from) { ", coming from {labels[from]}," } else { "" }
+    place = "junction {labels[trap.position.at]}{side}"
+    fail Invalid { line: none, reason: "a car at {place} can never reach {trap.landmark.name}" }
   }
 }

@@ -69,3 +69,11 @@ test "there has to be somewhere to go" {
     expect complaint(text) == "a trip needs two landmarks at different junctions"
   }
 }
+
+test "a town that could strand a driver is refused" {
+  expect complaint_after_adding("junction c: 200 0\none-way Slipway: b c")
+    == "a car at junction c, coming from b, can never reach Inn"
+  expect complaint_after_adding("no-turn: a b a")
+    == "a car at junction b, coming from a, can never reach Inn"
+  expect complaint_after_adding("junction c: 200 0\none-way Bypass: c b") == "accepted"
+}

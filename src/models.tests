@@ -1,0 +1,95 @@
+// Small, awkward towns, and slow answers about them that are worked out from the spec's words. The
+// answers use only a town's data, and none of the program's functions.
+import random
+import ./town { JunctionId, Landmark, Point, Town, Turn }
+
+// Returns a tangle in which streets fork, loop, overlap and meet each other more than once. It may
+// have traps.
+pub fn tangle(seed: Int) -> Town {
+  var rng = random.new(seed), town = Town { name: "Tangle" }
+  for cell in rng.sample(List.filled_by(16, i => i), rng.between(2, 7)) {
+    _ = town.add_junction(Point { east: cell % 4 * 100, north: cell / 4 * 70 })
+  }
+
+  size = town.junctions.size
+  for from in 0..size {
+    for to in 0..size {
+      if from != to and town.road(from, to) is none and rng.chance(0.4) {
+        street = ["Ash Road", "Ash Road East", "North Street"][rng.below(3)]
+        town.add_road(street, from, to, is_one_way: rng.chance(0.3))
+      }
+    }
+  }
+
+  for _ in 0..size * 4 {
+    town.banned_turns.add(Turn { from: rng.below(size), via: rng.below(size), to: rng.below(size) })
+  }
+
+  town.landmarks = [Landmark { name: "Inn", at: 0 }, Landmark { name: "Pier", at: 1 }]
+  town
+}
+
+// Returns the route's length, or none if it isn't connected or disobeys a sign.
+pub fn legal_length(town: Town, route: [JunctionId]) -> Int? {
+  var metres = 0
+  for i in 1..route.size {
+    road = try town.junctions[route[i - 1]].roads.get(route[i])
+    if road.is_no_entry { return none }
+    if i >= 2
+        and town.banned_turns.has(Turn { from: route[i - 2], via: route[i - 1], to: route[i] }) {
+      return none
+    }
+
+    metres += road.metres
+  }
+
+  metres
+}
+
+// Returns the length of the shortest legal way to finish `route` at `destination`, without driving
+// between the two junctions of any pair in `vans`.
+pub fn shortest_finish(
+  town: Town,
+  route: [JunctionId],
+  destination: JunctionId,
+  vans: [(JunctionId, JunctionId)] = [],
+) -> Int? {
+  // Only a route's last two junctions affect how it can go on.
+  var best = Map<List<JunctionId>, Int>()
+  best[copy route.last_items(2)] = 0
+  loop {
+    before = copy best
+    for ending, metres in before {
+      at = ending[ending.size - 1]
+      for to, road in town.junctions[at].roads {
+        if vans.has((at, to)) or vans.has((to, at)) { continue }
+        if legal_length(town, ending + [to]) is none { continue }
+        edit known = best.get_or_insert([at, to], metres + road.metres)
+        known = min(known, metres + road.metres)
+      }
+    }
+
+    if best == before { break }
+  }
+
+  best
+    .filter_map((ending, metres) => if ending.last() == destination { metres } else { none })
+    .min()
+}
+
+// Returns every legal route of no roads or one road.
+pub fn beginnings(town: Town) -> List<List<JunctionId>> {
+  var routes = List<List<JunctionId>>()
+  for from in 0..town.junctions.size {
+    routes.push([from])
+    for to in 0..town.junctions.size {
+      if legal_length(town, [from, to]) is not none { routes.push([from, to]) }
+    }
+  }
+
+  routes
+}
+
+pub fn can_always_reach(town: Town, destination: JunctionId) -> Bool {
+  beginnings(town).all(route => shortest_finish(town, route, destination) is not none)
+}

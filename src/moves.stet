@@ -1,0 +1,61 @@
+// Searches a town. Banned turns make it matter how a car reached a junction, so the graph's nodes
+// are positions, and its edges are the legal moves between them.
+import graph
+import ./town { JunctionId, Landmark, Position, Town }
+
+// A car that gets to `position` can never reach `landmark`.
+pub data Trap { position: Position, landmark: Landmark }
+
+type MoveGraph { positions: List<Position>, network: graph.Network, costs: List<u32> }
+
+// Returns everywhere that a car can be: parked at a junction, or just arrived at one.
+pub fn all_positions(town: Town) -> List<Position> {
+  var positions = List.filled_by(town.junctions.size, at => Position { at })
+  for came_from, junction in town.junctions {
+    for at, road in junction.roads {
+      if not road.is_no_entry { positions.push(Position { at, came_from }) }
+    }
+  }
+
+  positions
+}
+
+fn MoveGraph.new(town: Town, is_open: fn(JunctionId, JunctionId) -> Bool) -> MoveGraph {
+  positions = all_positions(town)
+  var nodes = Map<Position, Int>(), edges = List<(Int, Int)>(), costs = List<u32>()
+  for node, position in positions { nodes[position] = node }
+  for node, position in positions {
+    for to, road in town.junctions[position.at].roads {
+      if town.refusal(position, to) is none and is_open(position.at, to) {
+        edges.push((node, nodes[position.moved_to(to)]))
+        costs.push(u32(road.metres))
+      }
+    }
+  }
+
+  network = graph.Network.from_edges(positions.size, edges) else panic("over 2^30 moves")
+  MoveGraph { positions, network, costs }
+}
+
+// Returns a place where a legal drive could strand a car, or none if every landmark can be reached
+// from everywhere.
+pub fn find_trap(town: Town) -> Trap? {
+  moves = MoveGraph.new(town, (_, _) => true)
+  components = moves.network.graph.strongly_connected_components()
+
+  // Any car can end up in a component that has no way out, so each of those needs every landmark.
+  for label, members in components.to_lists() {
+    has_way_out = members.any(node => {
+      moves.network.successors(node).any(next => components.labels[next] != label)
+    })
+
+    if has_way_out { continue }
+
+    junctions = Set.of(members.map(node => moves.positions[node].at))
+    if town.landmarks.first_where(landmark => not junctions.has(landmark.at)) is some(landmark) {
+      return Trap { position: moves.positions[members[0]], landmark }
+    }
+  }
+
+  none
+}
