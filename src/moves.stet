@@ -9,7 +9,7 @@ pub data Trap { position: Position, landmark: Landmark }
 type MoveGraph { positions: List<Position>, network: graph.Network, costs: List<u32> }
 
 // Returns everywhere that a car can be: parked at a junction, or just arrived at one.
-pub fn all_positions(town: Town) -> List<Position> {
+fn all_positions(town: Town) -> List<Position> {
   var positions = List.filled_by(town.junctions.size, at => Position { at })
   for came_from, junction in town.junctions {
     for at, road in junction.roads {
@@ -35,6 +35,27 @@ fn MoveGraph.new(town: Town, is_open: fn(JunctionId, JunctionId) -> Bool) -> Mov
 
   network = graph.Network.from_edges(positions.size, edges) else panic("over 2^30 moves")
   MoveGraph { positions, network, costs }
+}
+
+// Returns the metres to `destination` from each position that can reach it along open roads.
+pub fn distances_to(
+  town: Town,
+  destination: JunctionId,
+  is_open: fn(JunctionId, JunctionId) -> Bool,
+) -> Map<Position, Int> {
+  moves = MoveGraph.new(town, is_open)
+  var arrivals = List<Int>(), distances = Map<Position, Int>()
+  for node, position in moves.positions {
+    if position.at == destination { arrivals.push(node) }
+  }
+
+  // allow(slow-guard): one pass over the arrivals is nothing beside the search.
+  paths = moves.network.reversed().shortest_paths(arrivals, moves.costs)
+  for node, position in moves.positions {
+    if paths.cost(node) is some(metres) { distances[position] = metres }
+  }
+
+  distances
 }
 
 // Returns a place where a legal drive could strand a car, or none if every landmark can be reached
