@@ -183,3 +183,19 @@ pub proof fn no_way_is_shorter(guide: Guide, start: Position, way: [JunctionId])
 
   no_short_cut(guide, start, way)
 }
+
+pub proof fn more_vans_never_help(before: Guide, after: Guide, start: Position) {
+  require identical(before.town, after.town) and before.destination == after.destination
+  require every van in before.vans { after.vans.has(van) }
+  require before.distances.has(start) and after.distances.has(start)
+  claim before.distances[start] <= after.distances[start]
+  decreases after.distances[start]
+
+  if start.at != after.destination {
+    neighbors = after.town.junctions[start.at].roads.keys()
+    to = neighbors.first_where(each => after.is_step(start, each)) else return
+    prove may_drive(before.town, before.vans, start, to)
+    prove before.distances.has(start.moved_to(to))
+    more_vans_never_help(before, after, start.moved_to(to))
+  }
+}
