@@ -48,3 +48,15 @@ test key {
   "5th Ave"           => "5th avenue"
   "?!"                => ""
 }
+
+// Returns whether each typed word begins, or abbreviates, the same word of the name. The name may
+// have more words, and its "The" may be left out.
+pub fn begins(typed: [Text], name: [Text]) -> Bool {
+  skipped = if name.first() == "the" and typed.first() != "the" { 1 } else { 0 }
+  for i, word in typed {
+    whole = name.get(skipped + i) else return false
+    if not whole.starts_with(word) and in_full(whole) != in_full(word) { return false }
+  }
+
+  true
+}

@@ -57,6 +57,16 @@ pub fn Town.road(self, from: JunctionId, to: JunctionId) -> read Road? {
   (try @junctions.get(from)).roads.get(to)
 }
 
+// Returns each street's name once, in order.
+pub fn Town.street_names(self) -> List<Text> {
+  var names = Set<Text>()
+  for junction in @junctions {
+    for _, road in junction.roads { names.add(road.street) }
+  }
+
+  names.keys().sorted()
+}
+
 // Returns why a car can't drive from `position` to the junction `to`, or none if it can.
 pub fn Town.refusal(self, position: Position, to: JunctionId) -> Refusal? {
   claim (result is none) == @allows(position, to)

@@ -1,0 +1,57 @@
+import ./town { Point }
+
+const streets: List<Text> = [
+  "5th Avenue",
+  "High Street",
+  "High Street East",
+  "Into Town",
+  "Mill Lane",
+  "Mill Road",
+  "North Street",
+  "Rue de l'Église",
+  "St John's Road",
+  "The Quay",
+]
+
+fn index() -> StreetIndex {
+  var town = Town { name: "Star" }
+  centre = town.add_junction(Point { east: 0, north: 0 })
+  for i, street in streets {
+    end = town.add_junction(Point { east: i, north: 100 })
+    town.add_road(street, centre, end, is_one_way: false)
+  }
+
+  StreetIndex(town)
+}
+
+fn reading(typed: Str) -> Text { parse(typed, index()).text() }
+
+test reading {
+  "left Mill Lane"      => "left Mill Lane"
+  "  L  mill ln "       => "left Mill Lane"
+  "turn right into m r" => "right Mill Road"
+  "r high st"           => "right High Street"
+  "r high st e"         => "right High Street East"
+  "north north"         => "north North Street"
+  "s quay"              => "south The Quay"
+  "w st johns rd"       => "west St John's Road"
+  "e rue de leglise"    => "east Rue de l'Église"
+  "left into town"      => "left Into Town"
+  "second left 5th ave" => "2nd left 5th Avenue"
+  "12 left 5"           => "12th left 5th Avenue"
+  "straight on"         => "ahead"
+  "U-turn"              => "back"
+  "Stop."               => "stop"
+}
+
+test "a call that's unclear says what it lacks" {
+  expect reading(each("", "Mill Lane", "0th left Mill Lane", "2nd")) fails :no_direction
+  expect reading(each("left", "north into", "2nd ahead")) fails :no_street
+  expect reading(each("left Mall Lane", "left Mill Lane West")) fails :unknown_street
+  expect reading("left mill") fails :several_streets(["Mill Lane", "Mill Road"])
+}
+
+test "every call reads back from its text" (direction: Direction, nth: Ordinal, choice: u8) {
+  call = Call.turn(Turning { direction, nth, street: streets[Int(choice) % streets.size] })
+  expect parse(call.text(), index()) == call
+}
