@@ -57,6 +57,23 @@ pub fn Town.road(self, from: JunctionId, to: JunctionId) -> read Road? {
   (try @junctions.get(from)).roads.get(to)
 }
 
+// Returns whether a car could be there.
+pub fn Town.has_position(self, position: Position) -> Bool {
+  if position.came_from is some(from) { return @road(from, position.at) is not none }
+  position.at < @junctions.size
+}
+
+// Returns the direction from one junction to another, in degrees clockwise from north.
+pub fn Town.bearing(self, from: JunctionId, to: JunctionId) -> F64 {
+  (a, b) = (@junctions[from].point, @junctions[to].point)
+  F64(b.east - a.east).atan2(F64(b.north - a.north)).to_degrees()
+}
+
+// Returns the street that the car is on, or none if it hasn't moved yet.
+pub fn Town.street_at(self, position: Position) -> Str? {
+  (try @road(try position.came_from, position.at)).street
+}
+
 // Returns each street's name once, in order.
 pub fn Town.street_names(self) -> List<Text> {
   var names = Set<Text>()
