@@ -34,7 +34,7 @@ pub fn words(text: Str) -> List<Text> {
 
 fn in_full(word: Str) -> Text {
   (long, _) =
-    abbreviations.first_where(((_, short)) => short.equals_no_case_ascii(word)) else return word
+    abbreviations.first_where(((_, brief)) => brief.equals_no_case_ascii(word)) else return word
   long.lower_ascii()
 }
 
@@ -59,4 +59,17 @@ pub fn begins(typed: [Text], name: [Text]) -> Bool {
   }
 
   true
+}
+
+// Returns the name as a map prints it, with its last word abbreviated.
+pub fn short(name: Str) -> Text {
+  (front, some(last)) = name.cut_last(' ') else return name
+  (_, abbreviation) = abbreviations.first_where(((long, _)) => long == last) else return name
+  "{front} {abbreviation}"
+}
+
+test short {
+  "Mill Lane" => "Mill Ln"
+  "Lane End"  => "Lane End"
+  "Crescent"  => "Crescent"
 }

@@ -97,15 +97,22 @@ fn Sheet.dot(edit self, x: Int, y: Int, pen: Pen) {
   @put(cell, "{char}", pen.style, :line(owner: pen.owner, dots: dots))
 }
 
-// Writes the text at the first of these places where it fits. It's left out if there's none.
-pub fn Sheet.label(edit self, text: Str, places: [Cell], style: Style, owner: Int? = none) {
+// Writes the text at the first of these places where it fits. Returns false if there's none.
+pub fn Sheet.label(
+  edit self,
+  text: Str,
+  places: [Cell],
+  style: Style,
+  owner: Int? = none,
+) -> ignorable Bool {
   width = tui.display_width(text)
-  start = places.first_where(place => @has_room(place, width, owner)) else return
+  start = places.first_where(place => @has_room(place, width, owner)) else return false
   for offset in 0..width {
     @contents[start.row * @frame.columns + start.column + offset] = :label
   }
 
   @frame.put(start.column, start.row, text, style)
+  true
 }
 
 fn Sheet.has_room(self, start: Cell, width: Size, owner: Int?) -> Bool {

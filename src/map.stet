@@ -1,0 +1,211 @@
+// Draws a town's map.
+import extra/tui { Color, Frame, Style }
+import ./area { Area, Cell, Projection }
+import ./names
+import ./sheet { Pen, Sheet }
+import ./town { JunctionId, Town }
+
+pub const one_way_style = Style { color: :cyan }
+pub const landmark_style = Style { color: :yellow, bold: true }
+pub const ban_style = Style { color: :red, bold: true }
+const faint = Style { dim: true }
+
+pub data Leg { from: JunctionId, to: JunctionId }
+
+// A symbol on a junction. Its label may be empty.
+pub data Pin { at: JunctionId, symbol: Text, label: Text = "", style: Style }
+
+// What's drawn over the streets. Where two pins share a junction, the later one's symbol shows.
+pub data Overlay {
+  legs: List<Leg> = [],
+  leg_color: Color = :green,
+  pins: List<Pin> = [],
+  // The other streets are faint and have no names.
+  shows_only_legs: Bool = false,
+}
+
+// A road on the sheet, in a direction that it may be driven.
+data Stroke { street: Text, from: Cell, to: Cell, style: Style, is_heavy: Bool, has_arrow: Bool }
+
+pub fn draw(town: Town, area: Area, overlay: Overlay, columns: Size, rows: Size) -> Frame {
+  projection = Projection(area, columns, rows)
+  cells = town.junctions.map(junction => projection.cell(junction.point))
+  all_strokes = strokes(town, cells, overlay)
+  var sheet = Sheet(columns, rows), owners = Map<Text, Int>()
+  for stroke in all_strokes {
+    owner = owners.get_or_insert(stroke.street, owners.size)
+    sheet.line(stroke.from, stroke.to, Pen {
+      owner,
+      style: stroke.style,
+      is_heavy: stroke.is_heavy,
+    })
+  }
+
+  for stroke in all_strokes {
+    if stroke.has_arrow { draw_arrow(edit sheet, stroke) }
+  }
+
+  for cell in cells {
+    sheet.symbol(cell, "•", Style { dim: overlay.shows_only_legs })
+  }
+
+  for leg in overlay.legs {
+    for id in [leg.from, leg.to] {
+      sheet.symbol(cells[id], "●", Style { color: overlay.leg_color })
+    }
+  }
+
+  for pin in overlay.pins { sheet.symbol(cells[pin.at], pin.symbol, pin.style) }
+  named = all_strokes.filter(stroke => stroke.is_heavy or not overlay.shows_only_legs)
+  draw_labels(edit sheet, cells, overlay.pins, named, owners)
+  sheet.frame
+}
+
+// The overlay's legs come last, so that they're drawn on top.
+fn strokes(town: Town, cells: [Cell], overlay: Overlay) -> List<Stroke> {
+  var result = List<Stroke>()
+  for from, junction in town.junctions {
+    for to, road in junction.roads {
+      is_one_way = town.junctions[to].roads[from].is_no_entry
+      if road.is_no_entry or (from > to and not is_one_way) { continue }
+      style = if overlay.shows_only_legs {
+        faint
+      } else if is_one_way {
+        one_way_style
+      } else {
+        Style {}
+      }
+
+      result.push(Stroke {
+        street: road.street,
+        from: cells[from],
+        to: cells[to],
+        style,
+        is_heavy: false,
+        has_arrow: is_one_way,
+      })
+    }
+  }
+
+  for Leg { from, to } in overlay.legs {
+    street = town.junctions[from].roads[to].street
+    style = Style { color: overlay.leg_color, bold: true }
+    result.push(Stroke {
+      street,
+      from: cells[from],
+      to: cells[to],
+      style,
+      is_heavy: true,
+      has_arrow: true,
+    })
+  }
+
+  result
+}
+
+// Returns how many cells a stroke steps through.
+fn Stroke.steps(self) -> Int {
+  max((@to.column - @from.column).abs(), (@to.row - @from.row).abs())
+}
+
+fn Stroke.is_slanted(self) -> Bool { @from.column != @to.column and @from.row != @to.row }
+
+fn Stroke.cell_at(self, part: Int, whole: Int) -> Cell {
+  Cell {
+    column: @from.column + sheet.share(@to.column - @from.column, part, whole),
+    row: @from.row + sheet.share(@to.row - @from.row, part, whole),
+  }
+}
+
+table arrow(across: Int, down: Int) -> Str {
+  1  | 0 => "►"
+  -1 | 0 => "◄"
+  0  | 1 => "▼"
+  0  | _ => "▲"
+  1  | 1 => "↘"
+  1  | _ => "↗"
+  _  | 1 => "↙"
+  _  | _ => "↖"
+}
+
+// An arrow goes near the end of its road, which leaves the middle for a name.
+fn draw_arrow(edit sheet: Sheet, stroke: Stroke) {
+  steps = stroke.steps()
+  if steps < 2 { return }
+  (across, down) = (stroke.to.column - stroke.from.column, stroke.to.row - stroke.from.row)
+  cell = if stroke.is_slanted() { stroke.cell_at(3, 4) } else { stroke.cell_at(steps - 1, steps) }
+
+  sheet.symbol(cell, arrow(across.sign(), down.sign()), stroke.style)
+}
+
+fn draw_labels(
+  edit sheet: Sheet,
+  cells: [Cell],
+  pins: [Pin],
+  strokes: [Stroke],
+  owners: Map<Text, Int>,
+) {
+  for pin in pins {
+    if not pin.label.is_empty() and sheet.shows(cells[pin.at]) {
+      sheet.label(pin.label, places_beside(cells[pin.at], tui.display_width(pin.label)), pin.style)
+    }
+  }
+
+  var by_street = Map<Text, List<Stroke>>()
+  for stroke in strokes {
+    if sheet.shows(stroke.cell_at(1, 2)) { by_street.get_or_insert(stroke.street, []).push(stroke) }
+  }
+
+  // Slanted streets and short ones have the fewest places for a name, so they choose first.
+  order =
+    by_street.entry_list().sorted_by(entry => (not entry.value[0].is_slanted(), entry.value.size))
+  for MapEntry { key: street, value: visible } in order {
+    // In a tight spot, "Chapel" is better than no name for Chapel Way.
+    for label in [names.short(street)[..], street.cut_last(' ').0] {
+      if label_street(edit sheet, label, visible, owners[street]) { break }
+    }
+  }
+}
+
+fn label_street(edit sheet: Sheet, label: Str, strokes: [Stroke], owner: Int) -> Bool {
+  width = tui.display_width(label)
+  middle_first = strokes[strokes.size / 2..] + strokes[..strokes.size / 2]
+  places = middle_first.flat_map(stroke => places_on(stroke, width, sheet.frame.columns))
+    + middle_first.flat_map(stroke => places_beside(stroke.cell_at(1, 2), width))
+  sheet.label(label, places, strokes[strokes.size - 1].style, owner)
+}
+
+// Returns where a label can begin so that it lies across a stroke, the best place first.
+fn places_on(stroke: Stroke, width: Int, columns: Int) -> List<Cell> {
+  var places = List<Cell>()
+  for quarters in [2, 1, 3] {
+    cell = stroke.cell_at(quarters, 4)
+    centred = max(min(cell.column - (width - 1) / 2, columns - width), 0)
+    for nudge in [0, -1, 1, -2, 2] { places.push(Cell { ..cell, column: centred + nudge }) }
+  }
+
+  places
+}
+
+fn places_beside(cell: Cell, width: Int) -> List<Cell> {
+  var places = List<Cell>()
+  for column in [cell.column + 1, cell.column - width, cell.column - width / 2] {
+    for row in [cell.row - 1, cell.row + 1, cell.row] { places.push(Cell { column, row }) }
+  }
+
+  places
+}
+
+pub fn whole_town(town: Town) -> Area {
+  Area.around(town.junctions.map(junction => junction.point))
+}
+
+// Returns a pin for each landmark, and for each junction that has a banned turn.
+pub fn signs_and_landmarks(town: Town) -> List<Pin> {
+  town.landmarks.map(landmark => Pin {
+    at: landmark.at,
+    symbol: "◆",
+    label: landmark.name,
+    style: landmark_style,
+  }) + town.banned_turns.map(turn => Pin { at: turn.via, symbol: "⊘", style: ban_style })
+}

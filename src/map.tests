@@ -1,0 +1,40 @@
+import ./invent
+import ./models
+import ./street_file
+
+const saltmarket: Str = embed "../towns/saltmarket.streets"
+
+fn study_map(town: Town, columns: Size, rows: Size) -> Text {
+  draw(town, whole_town(town), Overlay { pins: signs_and_landmarks(town) }, columns, rows).text()
+}
+
+test "the map shows names, one-way streets, banned turns and landmarks" {
+  expect study_map(street_file.parse(saltmarket), 60, 13).lines() == [
+    "     Station                                  Hospital",
+    "    ◆────────────────•────Abbey Rd────•───────────────◆",
+    "    │                │                ▲               │",
+    "    │                │                │           Kiln Hill",
+    "    │                │                │               │",
+    "    │                ▼Market          │               │",
+    "    •────────────────◆────High St─────⊘───────────────•",
+    "    │                │                ▲          ⣀⠔⠊",
+    "West Wall         Mill Ln             │   Rope Walk",
+    "    │                │             Fish St⢀⡠⠒⠉",
+    "    │                ▼                │⢀⡠⠒⠁",
+    "    •────────────────•────The Quay────◆⠁",
+    "                                       Ferry",
+  ]
+}
+
+test "any town can be drawn at any size" (seed: Int, columns: u8, rows: u8) {
+  town = models.tangle(seed)
+  frame = draw(town, whole_town(town), Overlay { pins: signs_and_landmarks(town) }, columns, rows)
+  expect frame.columns == columns and frame.rows == rows
+}
+
+test "every place in an invented town is named on an 80 by 24 terminal" (seed: Int) {
+  town = invent.town_from(seed)
+  picture = study_map(town, 80, 19)
+  for street in town.street_names() { expect picture.contains(street.cut(' ').0) }
+  for landmark in town.landmarks { expect picture.contains(landmark.name) }
+}
