@@ -36,6 +36,16 @@ pub fn Area.around(points: [Point]) -> Area {
   }
 }
 
+// Returns the area moved by these metres, or as far as it can go inside `bounds`.
+pub fn Area.moved(self, east: F64, north: F64, bounds: Area) -> Area {
+  (spare_width, spare_height) = ((bounds.width - @width) / 2.0, (bounds.height - @height) / 2.0)
+  Area {
+    ..self,
+    east: (@east + east).clamp(bounds.east - spare_width, bounds.east + spare_width),
+    north: (@north + north).clamp(bounds.north - spare_height, bounds.north + spare_height),
+  }
+}
+
 // Centres the area on a frame. The margins leave room for the names at its edges.
 pub fn Projection.new(area: Area, columns: Size, rows: Size) -> Projection {
   margin = min(5, columns / 12)

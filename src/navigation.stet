@@ -42,6 +42,12 @@ fn deviation(town: Town, position: Position, to: JunctionId, direction: Directio
   (difference - 360.0 * (difference / 360.0).round()).abs()
 }
 
+// Returns the best word for the road to `to`. It's a compass point if the car hasn't moved.
+pub fn direction_of(town: Town, position: Position, to: JunctionId) -> Direction {
+  words = Direction.all.filter(each => each.is_relative == (position.came_from is not none))
+  words.min_by(each => deviation(town, position, to, each)) else panic("there are directions")
+}
+
 fn roads_into(town: Town, at: JunctionId, street: Str) -> List<JunctionId> {
   town.junctions[at].roads.filter_map((to, road) => if road.street == street { to } else { none })
 }
@@ -174,10 +180,7 @@ pub fn first_instruction(
 
   exit = Exit { along, to: way[along] }
   street = town.junctions[corner.at].roads[exit.to].street
-  direction = Direction.all
-      .filter(each => each.is_relative == (corner.came_from is not none))
-      .min_by(each => deviation(town, corner, exit.to, each))
-    else panic("there are directions")
+  direction = direction_of(town, corner, exit.to)
   index = stretch.legal_only(town, stretch.exits(town, direction, street)).find(exit)
     else panic("the way is legal")
   turning = Turning { direction, street, nth: index + 1 }
