@@ -7,6 +7,10 @@ import ./town { Coordinate, JunctionId, Landmark, Point, Town, Turn }
 // `line` counts from 1, and is none if the file as a whole is at fault.
 pub data Invalid { line: Int?, reason: Text }
 
+pub fn Invalid.message(self) -> Text {
+  if @line is some(number) { "line {number}: {@reason}" } else { @reason }
+}
+
 type Reader {
   town: Town = Town { name: "Unnamed town" },
   line: Int = 0,

@@ -1,0 +1,57 @@
+// The map, for the learner to study.
+import extra/term_ui as ui
+import extra/tui { Run, Style }
+import ./app { App }
+import ./map
+import ./study { Topic }
+import ./widgets
+
+pub fn show(edit app: App) {
+  widgets.title_bar(app.town.name, "Study the map")
+  widgets.town_map(app.town, app.study.area, app.study.overlay(app.town))
+  ui.column(height: :fixed(3), padding: (1, 0), () => {
+    legend()
+    ui.text(app.study.caption, style: Style { bold: true })
+  })
+
+  widgets.key_bar([
+    ("s", "streets"),
+    ("l", "landmarks"),
+    ("b", "bans"),
+    ("+-←→", "view"),
+    ("q", "quit"),
+  ])
+  handle_keys(edit app)
+}
+
+fn legend() {
+  entries = [
+    ("◆", "landmark", map.landmark_style),
+    ("─►", "one-way", map.one_way_style),
+    ("⊘", "banned turn", map.ban_style),
+    ("↑", "north", Style {}),
+  ]
+
+  var runs = List<Run>()
+  for (symbol, meaning, style) in entries {
+    runs.push(Run { text: symbol, style })
+    runs.push(Run { text: " {meaning}   ", style: Style { dim: true } })
+  }
+
+  ui.styled_text(runs, wraps: false)
+}
+
+fn handle_keys(edit app: App) {
+  for topic in Topic.all {
+    if ui.is_pressed(:char(topic.key)) { app.study.step(app.town, topic, 1) }
+    if ui.is_pressed(:char(topic.key.upper_ascii())) { app.study.step(app.town, topic, -1) }
+  }
+
+  if ui.is_pressed(:char('+')) or ui.is_pressed(:char('=')) { app.study.zoom_in() }
+  if ui.is_pressed(:char('-')) { app.study.zoom_out() }
+  if ui.is_pressed(:left) { app.study.pan(-1.0, 0.0) }
+  if ui.is_pressed(:right) { app.study.pan(1.0, 0.0) }
+  if ui.is_pressed(:up) { app.study.pan(0.0, 1.0) }
+  if ui.is_pressed(:down) { app.study.pan(0.0, -1.0) }
+  if ui.is_pressed(:char('q')) { ui.quit() }
+}
