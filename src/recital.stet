@@ -1,0 +1,98 @@
+// A learner's attempt at one trip: her calls, the replies to them, and where she went wrong.
+import ./calls { Call }
+import ./navigation { Instruction, Problem }
+import ./town { JunctionId, Landmark, Town }
+import ./trip { Trip }
+import ./wording
+
+pub type Tone = accepted | refused | hint
+
+// One line of the conversation.
+pub data Exchange { said: Text, reply: Text, tone: Tone }
+
+pub type Recital {
+  pub readonly from: Landmark,
+  pub readonly to: Landmark,
+  pub readonly trip: Trip,
+  pub readonly exchanges: List<Exchange> = [],
+  // Where she was refused, needed help or went out of her way.
+  pub readonly slips: Set<JunctionId> = Set(),
+  pub readonly has_given_up: Bool = false,
+}
+
+pub fn Recital.new(town: Frozen<Town>, take from: Landmark, take to: Landmark) -> Recital {
+  trip = Trip.begin(town, from.at, to.at) else panic("a town with a trap is never loaded")
+  Recital { from, to, trip }
+}
+
+pub fn Recital.town(self) -> read Town { @trip.guide.town.value }
+
+pub fn Recital.is_over(self) -> Bool { @has_given_up or @trip.has_arrived() }
+
+// A call that's refused leaves the car where it was.
+pub fn Recital.call(edit self, call: Call) {
+  require not @is_over()
+
+  way = navigation.way_for(@town(), @trip.position, @to.at, call) catch mistake {
+    if mistake.problem is not :needs_compass { @slips.add(mistake.at else @best_instruction().at) }
+    @exchanges.push(Exchange {
+      said: call.text(),
+      reply: @explain(mistake.problem),
+      tone: :refused,
+    })
+
+    return
+  }
+
+  @drive_along(way)
+  reply = "You reach {wording.junction(@town(), @trip.position.at)}."
+  @exchanges.push(Exchange { said: call.text(), reply, tone: :accepted })
+}
+
+// The trip ends as soon as the car gets to the destination, even on the way to a later turning.
+fn Recital.drive_along(edit self, way: [JunctionId]) {
+  extra_before = @trip.own_extra_metres
+  for to in way {
+    (from, was_on_course) = (@trip.position.at, @trip.own_extra_metres == extra_before)
+    @trip.drive(to) catch _ { panic("a call's way obeys the signs") }
+
+    // One call is one decision, so only the first junction where it strays counts against her.
+    if was_on_course and @trip.own_extra_metres > extra_before { @slips.add(from) }
+    if @trip.has_arrived() { return }
+  }
+}
+
+fn Recital.best_instruction(self) -> Instruction {
+  navigation.first_instruction(@town(), @trip.position, @to.at, @trip.way_on()).0
+}
+
+pub fn Recital.ask_for_hint(edit self) {
+  require not @is_over()
+
+  instruction = @best_instruction()
+  @slips.add(instruction.at)
+  @exchanges.push(Exchange { said: "?", reply: "Try “{instruction.call.text()}”.", tone: :hint })
+}
+
+pub fn Recital.give_up(edit self) {
+  require not @is_over()
+
+  @slips.add(@best_instruction().at)
+  @has_given_up = true
+}
+
+fn Recital.explain(self, problem: Problem) -> Text {
+  current = @town().street_at(@trip.position)
+  place = if current is some(street) { "ahead of you on {street}" } else { "at {@from.name}" }
+  match problem {
+    :needs_compass => "Set off with north, east, south or west, and a street."
+    :street_not_met(street) => "{street} isn't {place}."
+    :other_direction(turning) => "{turning.street} doesn't go {turning.direction.name} from there."
+    :too_few(turning) => "There aren't that many turnings into {turning.street}."
+    :sign(:no_entry, street) => "No entry: {street} is one-way against you."
+    :sign(:banned_turn, street) => "A sign bans that turn into {street}."
+    :sign(:no_road, _) => panic("a call only finds roads that exist")
+    :street_ends => "This street ends here. Name the next one."
+    :destination_not_ahead => "{@to.name} isn't {place}."
+  }
+}
