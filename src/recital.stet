@@ -1,11 +1,13 @@
 // A learner's attempt at one trip: her calls, the replies to them, and where she went wrong.
+import random { Rng }
 import ./calls { Call }
+import ./guide
 import ./navigation { Instruction, Problem }
 import ./town { JunctionId, Landmark, Town }
 import ./trip { Trip }
 import ./wording
 
-pub type Tone = accepted | refused | hint
+pub type Tone = accepted | refused | blocked | hint
 
 // One line of the conversation.
 pub data Exchange { said: Text, reply: Text, tone: Tone }
@@ -18,11 +20,24 @@ pub type Recital {
   // Where she was refused, needed help or went out of her way.
   pub readonly slips: Set<JunctionId> = Set(),
   pub readonly has_given_up: Bool = false,
+  // For each van that's still to come, how many roads she drives first.
+  vans_due: List<Size> = [],
 }
+
+// The chance that a trip has a van, and then that it has a second.
+const van_chances = [0.5, 0.25]
 
 pub fn Recital.new(town: Frozen<Town>, take from: Landmark, take to: Landmark) -> Recital {
   trip = Trip.begin(town, from.at, to.at) else panic("a town with a trap is never loaded")
   Recital { from, to, trip }
+}
+
+pub fn Recital.plan_vans(edit self, edit rng: Rng) {
+  roads = @trip.shortest_route().size
+  for chance in van_chances {
+    if not rng.chance(chance) { break }
+    @vans_due.push(rng.between(1, max(roads - 1, 1)))
+  }
 }
 
 pub fn Recital.town(self) -> read Town { @trip.guide.town.value }
@@ -44,22 +59,67 @@ pub fn Recital.call(edit self, call: Call) {
     return
   }
 
-  @drive_along(way)
+  @drive_along(way) catch blocked {
+    @exchanges.push(Exchange {
+      said: call.text(),
+      reply: @describe_van(blocked.to),
+      tone: :blocked,
+    })
+
+    return
+  }
+
   reply = "You reach {wording.junction(@town(), @trip.position.at)}."
   @exchanges.push(Exchange { said: call.text(), reply, tone: :accepted })
 }
+
+// A van is on the road from the car to this junction.
+data Blocked { to: JunctionId }
 
 // The trip ends as soon as the car gets to the destination, even on the way to a later turning.
 fn Recital.drive_along(edit self, way: [JunctionId]) {
   extra_before = @trip.own_extra_metres
   for to in way {
     (from, was_on_course) = (@trip.position.at, @trip.own_extra_metres == extra_before)
-    @trip.drive(to) catch _ { panic("a call's way obeys the signs") }
+    @park_van_if_due(to)
+    @trip.drive(to) catch obstacle {
+      match obstacle {
+        :van => fail Blocked { to }
+        :sign(_) => panic("a call's way obeys the signs")
+      }
+    }
 
     // One call is one decision, so only the first junction where it strays counts against her.
     if was_on_course and @trip.own_extra_metres > extra_before { @slips.add(from) }
     if @trip.has_arrived() { return }
   }
+}
+
+// A van that can't be parked on this road waits for a later one. It's never on a road that she has
+// driven, or the review would show her driving through it.
+fn Recital.park_van_if_due(edit self, to: JunctionId) {
+  index = @vans_due.find_where(roads => roads <= @trip.route.size) else return
+  at = @trip.position.at
+  if guide.is_blocked(@trip.guide.vans, at, to) or @has_driven_between(at, to) { return }
+  if @trip.park_van(to) { @vans_due.remove(index) }
+}
+
+fn Recital.has_driven_between(self, a: JunctionId, b: JunctionId) -> Bool {
+  var from = @trip.start.at
+  for to in @trip.route {
+    if (from, to) == (a, b) or (from, to) == (b, a) { return true }
+    from = to
+  }
+
+  false
+}
+
+fn Recital.describe_van(self, to: JunctionId) -> Text {
+  at = @trip.position.at
+  road = "{@town().junctions[at].roads[to].street}, just {wording.heading(@town(), at, to)} of you"
+  place = wording.junction(@town(), at)
+  street = @town().street_at(@trip.position) else panic("no van comes before the first road")
+  "A badly parked van blocks {road}! You wait on {street}, at {place}."
 }
 
 fn Recital.best_instruction(self) -> Instruction {
