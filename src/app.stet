@@ -1,8 +1,61 @@
-// The whole program's state. This module knows nothing about keys or the terminal.
+// The whole program's state, and the moves between its screens. It knows nothing about keys.
+import random { Rng }
+import ./calls { StreetIndex }
+import ./coach { Coach }
+import ./recital { Recital }
 import ./study { Study }
 import ./town { Town }
 
-// The state is copied at every key, so whatever grows with the town is Frozen.
-pub type App { pub readonly town: Frozen<Town>, pub study: Study }
+pub type Screen = studying | reciting(Recital)
 
-pub fn App.new(take town: Town) -> App { App { study: Study(town), town: Frozen.of(town) } }
+// The state is copied at every key, so whatever grows with the town is Frozen.
+pub type App {
+  pub readonly town: Frozen<Town>,
+  pub readonly streets: Frozen<StreetIndex>,
+  pub readonly screen: Screen = :studying,
+  pub readonly coach: Coach = Coach(),
+  pub readonly trip_count: Int = 0,
+  pub study: Study,
+  // What the learner has typed of her next call.
+  pub draft: Text = "",
+  rng: Rng,
+}
+
+// The seed chooses the trips and the vans.
+pub fn App.new(take town: Town, seed: Int) -> App {
+  App {
+    study: Study(town),
+    streets: Frozen.of(StreetIndex(town)),
+    town: Frozen.of(town),
+    rng: random.new(seed),
+  }
+}
+
+pub fn App.start_trip(edit self) {
+  fare = @coach.next_fare(@town, edit @rng)
+  var recital = Recital(@town, fare.from, fare.to)
+  recital.plan_vans(edit @rng)
+  @screen = :reciting(recital)
+  @draft = ""
+  @trip_count += 1
+}
+
+// A draft that can't be understood is left to be corrected, and doesn't count as a slip.
+pub fn App.submit_draft(edit self) {
+  call = calls.parse(@draft, @streets) catch _ { return }
+  if edit @screen is :reciting(recital) and not recital.is_over() { recital.call(call) }
+  @draft = ""
+}
+
+pub fn App.ask_for_hint(edit self) {
+  if edit @screen is :reciting(recital) and not recital.is_over() { recital.ask_for_hint() }
+}
+
+// If the car hasn't arrived, this gives up.
+pub fn App.end_trip(edit self) {
+  if edit @screen is :reciting(recital) {
+    if not recital.is_over() { recital.give_up() }
+    @coach.record(recital.junctions_passed(), recital.slips)
+    @screen = :studying
+  }
+}

@@ -18,6 +18,8 @@ const shortlist_size = 8
 // A trip with fewer roads than this is set only if there's no better one.
 const worthwhile_roads = 4
 
+pub fn Coach.new() -> Coach { Coach {} }
+
 // `passed` has the junctions that she drove on from, with or without a slip.
 pub fn Coach.record(edit self, passed: Set<JunctionId>, slips: Set<JunctionId>) {
   for at in passed.difference(slips) {

@@ -20,7 +20,7 @@ fn ribbon(length: Int) -> Frozen<Town> {
 }
 
 test "a slip takes two clean passes to mend, and a pass with a slip isn't clean" {
-  var coach = Coach {}
+  var coach = Coach()
   coach.record(Set.of([1, 2, 3]), Set.of([2, 3]))
   coach.record(Set.of([2, 3]), Set.of([3]))
   expect coach.weakest_first() == [3, 2] and coach.weakness[3] == 4
@@ -31,7 +31,7 @@ test "a slip takes two clean passes to mend, and a pass with a slip isn't clean"
 test "the next trip goes through a weak junction, if any trip does" (seed: Int, choice: u8) {
   town = Frozen.of(invent.town_from(seed))
   weak = Int(choice) % town.junctions.size
-  var coach = Coach {}, rng = random.new(seed)
+  var coach = Coach(), rng = random.new(seed)
   _ = coach.next_fare(town, edit rng)
   coach.record(Set(), Set.of([weak]))
   is_possible = town.landmarks.any(from => {
@@ -44,14 +44,14 @@ test "the next trip goes through a weak junction, if any trip does" (seed: Int, 
 test "that holds in a town with many landmarks" (seed: Int, choice: u8) {
   town = ribbon(40)
   weak = Int(choice) % 40
-  var coach = Coach {}, rng = random.new(seed)
+  var coach = Coach(), rng = random.new(seed)
   coach.record(Set(), Set.of([weak]))
   expect junctions_on(town, coach.next_fare(town, edit rng)).has(weak)
 }
 
 test "with nothing weak, trips vary and are worth reciting" {
   town = Frozen.of(invent.town_from(1))
-  var coach = Coach {}, rng = random.new(1)
+  var coach = Coach(), rng = random.new(1)
   fares = List.filled_by(20, _ => coach.next_fare(town, edit rng))
   expect Set.of(fares).size >= 10
   expect fares.all(fare => junctions_on(town, fare).size >= worthwhile_roads)
@@ -60,7 +60,7 @@ test "with nothing weak, trips vary and are worth reciting" {
 
 test "a trip is repeated if it's the only one through a weak junction" {
   town = ribbon(2)
-  var coach = Coach {}, rng = random.new(1)
+  var coach = Coach(), rng = random.new(1)
   first = coach.next_fare(town, edit rng)
   coach.record(Set(), Set.of([first.from.at]))
   expect coach.next_fare(town, edit rng) == first

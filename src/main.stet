@@ -59,7 +59,7 @@ fn main() -> u8 {
     }
   }
 
-  var app = App(town)
+  var app = App(town, Random.below(Int.max_value()))
   ending = run_on_screen(edit app) catch e {
     return io.report(1, "recite: can't use the terminal: {e}")
   }

@@ -44,6 +44,11 @@ pub fn Recital.town(self) -> read Town { @trip.guide.town.value }
 
 pub fn Recital.is_over(self) -> Bool { @has_given_up or @trip.has_arrived() }
 
+// Returns the junctions that she drove on from.
+pub fn Recital.junctions_passed(self) -> Set<JunctionId> {
+  Set.of(([@trip.start.at] + @trip.route)[..@trip.route.size])
+}
+
 // A call that's refused leaves the car where it was.
 pub fn Recital.call(edit self, call: Call) {
   require not @is_over()

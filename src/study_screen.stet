@@ -15,6 +15,7 @@ pub fn show(edit app: App) {
   })
 
   widgets.key_bar([
+    ("Enter", "drive"),
     ("s", "streets"),
     ("l", "landmarks"),
     ("b", "bans"),
@@ -53,5 +54,6 @@ fn handle_keys(edit app: App) {
   if ui.is_pressed(:right) { app.study.pan(1.0, 0.0) }
   if ui.is_pressed(:up) { app.study.pan(0.0, 1.0) }
   if ui.is_pressed(:down) { app.study.pan(0.0, -1.0) }
+  if ui.is_pressed(:enter) { app.start_trip() }
   if ui.is_pressed(:char('q')) { ui.quit() }
 }

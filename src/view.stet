@@ -1,6 +1,12 @@
 // Chooses the screen to show.
 import ./app { App }
+import ./recital_screen
 import ./study_screen
 
 // This runs again after every key, so a screen changes the state only inside a key's handler.
-pub fn show(edit app: App) { study_screen.show(edit app) }
+pub fn show(edit app: App) {
+  match copy app.screen {
+    :studying => study_screen.show(edit app)
+    :reciting(recital) => recital_screen.show(edit app, recital)
+  }
+}

@@ -4,15 +4,18 @@ import ./street_file
 
 const saltmarket: Str = embed "../towns/saltmarket.streets"
 
+const up = "\x1b[A"
 const right = "\x1b[C"
+const left = "\x1b[D"
+const escape = "\x1b"
 
 type Learner { app: App, session: ui.Session = ui.Session.new((80, 24)) }
 
-fn in_saltmarket() -> Learner { Learner { app: App(street_file.parse(saltmarket)) } }
+fn in_saltmarket() -> Learner { Learner { app: App(street_file.parse(saltmarket), 1) } }
 
 // Types the keys, and returns the text on the screen.
 fn Learner.press(edit self, keys: Str) -> ignorable Text {
-  @session.send_keys(keys)
+  @session.send_keys(keys, uses_alt: false)
   @session.render((edit provider) => with ui.View = edit provider { show(edit @app) }).text()
 }
 
@@ -31,6 +34,72 @@ test "a letter steps on through its topic, and its capital steps back" {
 test "the learner can zoom in and move about" {
   var learner = in_saltmarket()
   expect not learner.press("++").contains("Hospital")
-  expect learner.press(right.repeat(9) + "\x1b[A".repeat(9)).contains("Hospital")
+  expect learner.press(right.repeat(9) + up.repeat(9)).contains("Hospital")
   expect learner.press("--").contains("Station")
+}
+
+// With this seed, the first trip is from the Station to the Ferry.
+fn setting_off() -> Learner {
+  var learner = in_saltmarket()
+  expect learner.press("\r").contains("Station → Ferry")
+  learner
+}
+
+fn shows_map(screen: Str) -> Bool { ["─", "│", "━", "•", "◆"].any(mark => screen.contains(mark)) }
+
+test "a call is read as it's typed, and driven at Enter" {
+  var learner = setting_off()
+  expect learner.press("e ab").contains("= east Abbey Road")
+  screen = learner.press("\r")
+  expect screen.contains("You reach the corner of Abbey Road and Mill Lane.")
+  expect screen.contains("300 m so far") and learner.app.draft == ""
+}
+
+test "a slip of the finger stays to be corrected" {
+  var learner = setting_off()
+  expect learner.press("e abq\r").contains("The town has no such street.")
+  expect learner.press("\x7f\r").contains("You reach")
+}
+
+test "an arrow types a compass point at first, and then a turn" {
+  var learner = setting_off()
+  expect learner.press(up + right + "ab").contains("= east Abbey Road")
+  expect learner.press("\r" + right + "mil").contains("= right Mill Lane")
+  expect learner.press(left + "x").contains("> right mixl")
+}
+
+test "? gives a hint, and keeps the draft" {
+  var learner = setting_off()
+  expect learner.press("e?").contains("Try “east Abbey Road”.") and learner.app.draft == "e"
+}
+
+type Typing = List<u8> where it.size <= 30
+
+test "whatever is typed, the map is hidden until the trip ends" (choices: Typing) {
+  var learner = setting_off()
+  keys = [
+    "e abbey\r",
+    "r mill\r",
+    "l high\r",
+    "a\r",
+    "b\r",
+    "?",
+    "m",
+    "s",
+    "q",
+    "+",
+    "\t",
+    "\r",
+    up,
+  ]
+  for choice in choices {
+    screen = learner.press(keys[Int(choice) % keys.size])
+    if learner.app.screen is not :reciting(_) { break }
+    expect not shows_map(screen) and not learner.session.has_quit()
+  }
+}
+
+test "giving up brings the map back" {
+  var learner = setting_off()
+  expect shows_map(learner.press(escape))
 }
