@@ -3,10 +3,11 @@ import random { Rng }
 import ./calls { StreetIndex }
 import ./coach { Coach }
 import ./recital { Recital }
+import ./review { Review }
 import ./study { Study }
 import ./town { Town }
 
-pub type Screen = studying | reciting(Recital)
+pub type Screen = studying | reciting(Recital) | reviewing(Frozen<Review>)
 
 // The state is copied at every key, so whatever grows with the town is Frozen.
 pub type App {
@@ -56,6 +57,10 @@ pub fn App.end_trip(edit self) {
   if edit @screen is :reciting(recital) {
     if not recital.is_over() { recital.give_up() }
     @coach.record(recital.junctions_passed(), recital.slips)
-    @screen = :studying
+    @screen = :reviewing(Frozen.of(Review(recital)))
   }
+}
+
+pub fn App.return_to_map(edit self) {
+  if @screen is :reviewing(_) { @screen = :studying }
 }

@@ -8,6 +8,8 @@ import ./town { JunctionId, Town }
 pub const one_way_style = Style { color: :cyan }
 pub const landmark_style = Style { color: :yellow, bold: true }
 pub const ban_style = Style { color: :red, bold: true }
+pub const weak_style = Style { color: :magenta, bold: true }
+const van_style = Style { color: :red, bold: true }
 const faint = Style { dim: true }
 
 pub data Leg { from: JunctionId, to: JunctionId }
@@ -20,6 +22,7 @@ pub data Overlay {
   legs: List<Leg> = [],
   leg_color: Color = :green,
   pins: List<Pin> = [],
+  vans: List<Leg> = [],
   // The other streets are faint and have no names.
   shows_only_legs: Bool = false,
 }
@@ -56,6 +59,7 @@ pub fn draw(town: Town, area: Area, overlay: Overlay, columns: Size, rows: Size)
   }
 
   for pin in overlay.pins { sheet.symbol(cells[pin.at], pin.symbol, pin.style) }
+  for van in overlay.vans { draw_van(edit sheet, cells[van.from], cells[van.to]) }
   named = all_strokes.filter(stroke => stroke.is_heavy or not overlay.shows_only_legs)
   draw_labels(edit sheet, cells, overlay.pins, named, owners)
   sheet.frame
@@ -138,6 +142,12 @@ fn draw_arrow(edit sheet: Sheet, stroke: Stroke) {
   sheet.symbol(cell, arrow(across.sign(), down.sign()), stroke.style)
 }
 
+fn draw_van(edit sheet: Sheet, from: Cell, to: Cell) {
+  middle = Cell { column: (from.column + to.column) / 2, row: (from.row + to.row) / 2 }
+  sheet.symbol(middle, "■", van_style)
+  sheet.label("van", places_beside(middle, 3), van_style)
+}
+
 fn draw_labels(
   edit sheet: Sheet,
   cells: [Cell],
@@ -209,3 +219,5 @@ pub fn signs_and_landmarks(town: Town) -> List<Pin> {
     style: landmark_style,
   }) + town.banned_turns.map(turn => Pin { at: turn.via, symbol: "⊘", style: ban_style })
 }
+
+pub fn weak_pin(at: JunctionId) -> Pin { Pin { at, symbol: "!", style: weak_style } }

@@ -1,6 +1,7 @@
 // Chooses the screen to show.
 import ./app { App }
 import ./recital_screen
+import ./review_screen
 import ./study_screen
 
 // This runs again after every key, so a screen changes the state only inside a key's handler.
@@ -8,5 +9,6 @@ pub fn show(edit app: App) {
   match copy app.screen {
     :studying => study_screen.show(edit app)
     :reciting(recital) => recital_screen.show(edit app, recital)
+    :reviewing(review) => review_screen.show(edit app, review)
   }
 }

@@ -99,7 +99,51 @@ test "whatever is typed, the map is hidden until the trip ends" (choices: Typing
   }
 }
 
-test "giving up brings the map back" {
+test "on arrival, stray keys do nothing until Enter shows both routes" {
   var learner = setting_off()
-  expect shows_map(learner.press(escape))
+  expect learner.press("e abbey\rr kiln\rr rope\rleft quay").contains("You've arrived at Ferry.")
+  screen = learner.press("\r")
+  expect screen.lines()
+    .any(line => line.contains("Your route: 1,429 m") and line.contains("Shortest: 960 m"))
+  expect screen.contains("Route accepted. Extra distance: 469 m.")
+  expect screen.contains("east Abbey Road, right Kiln Hill,") and screen.contains("Rope Walk")
+  expect screen.contains("! Practise the corner of Abbey Road and Mill Lane.")
+}
+
+test "giving up shows the way, even before the car has moved" {
+  var learner = setting_off()
+  screen = learner.press(escape)
+  expect shows_map(screen) and screen.contains("You gave up with 960 m to go.")
+}
+
+test "the review leads to the next trip, or back to the map" {
+  var learner = setting_off()
+  expect learner.press(escape + "\r").contains("Trip 2, 0 m so far")
+  expect learner.press(escape + "m").contains("Study the map")
+}
+
+test "a van is met, driven round and drawn" {
+  var learner = in_saltmarket()
+  for _ in 0..20 {
+    var screen = learner.press("\r")
+    while not screen.contains("You've arrived") {
+      hint = learner.press("?").split_text("Try “").last() else panic("no hint")
+      screen = learner.press(hint.cut_text("”").0 + "\r")
+    }
+
+    review = learner.press("\r")
+    if screen.contains("A badly parked van") {
+      expect review.contains("■") and review.contains("Route accepted.")
+      return
+    }
+  }
+
+  panic("twenty trips had no van")
+}
+
+test "every screen can be drawn on a terminal of any size" (columns: u8, rows: u8) {
+  var learner = in_saltmarket()
+  learner.session.resize((Int(columns), Int(rows)))
+  for keys in ["s+", "\r", "e abbey\r?", escape] { learner.press(keys) }
+  expect learner.app.screen is :reviewing(_)
 }

@@ -1,0 +1,87 @@
+// What the learner is shown after a trip: her route beside the shortest, and the difference.
+import extra/tui { Color, Style }
+import ./area { Area }
+import ./map { Leg, Overlay, Pin }
+import ./navigation
+import ./recital { Recital }
+import ./town { JunctionId }
+import ./wording
+
+pub data RouteCard { title: Text, overlay: Overlay, directions: Text }
+
+// Both routes are drawn on the same area, so that they can be compared by eye.
+pub data Review {
+  title: Text,
+  area: Area,
+  hers: RouteCard,
+  shortest: RouteCard,
+  verdict: Text,
+  slips: List<Text>,
+}
+
+pub fn Review.new(recital: Recital) -> Review {
+  trip = recital.trip
+  shortest_route = trip.shortest_route()
+  vans = trip.guide.vans.map(van => Leg { from: van.near, to: van.far })
+  shown = [trip.start.at] + trip.route + shortest_route + vans.map(van => van.to)
+
+  var hers = card(recital, "Your route", trip.route, trip.driven_metres, :yellow)
+  hers.overlay.vans = vans
+  hers.overlay.pins = recital.slips.map(at => map.weak_pin(at)) + hers.overlay.pins
+  Review {
+    title: "{recital.from.name} → {recital.to.name}",
+    area: Area.around(shown.map(at => recital.town().junctions[at].point)),
+    hers,
+    shortest: card(recital, "Shortest", shortest_route, trip.shortest_metres(), :green),
+    verdict: verdict(recital),
+    slips: recital.slips.map(at => wording.junction(recital.town(), at)),
+  }
+}
+
+fn card(recital: Recital, name: Str, route: [JunctionId], metres: Int, color: Color) -> RouteCard {
+  start = recital.trip.start
+  legs = List.filled_by(route.size, i => Leg {
+    from: if i == 0 { start.at } else { route[i - 1] },
+    to: route[i],
+  })
+
+  style = Style { ..map.landmark_style, color: :usual }
+  pins = [("A", recital.from), ("B", recital.to)].map(((symbol, landmark)) => {
+    Pin { at: landmark.at, symbol, label: landmark.name, style }
+  })
+
+  calls = navigation.directions(recital.town(), start, recital.to.at, route)
+  RouteCard {
+    title: "{name}: {wording.distance(metres)}",
+    overlay: Overlay { legs, leg_color: color, pins, shows_only_legs: true },
+    directions: calls.map(call => call.text()).join(", "),
+  }
+}
+
+fn verdict(recital: Recital) -> Text {
+  trip = recital.trip
+  outcome = if recital.has_given_up {
+    "You gave up with {wording.distance(trip.guide.distances[trip.position])} to go."
+  } else {
+    "Route accepted."
+  }
+
+  "{outcome} {extra_distance(trip.own_extra_metres, trip.van_extra_metres)}"
+}
+
+fn extra_distance(own: Int, vans: Int) -> Text {
+  total = "Extra distance: {wording.distance(own + vans)}"
+  match (own, vans) {
+    (0, 0) => "No extra distance."
+    (_, 0) => "{total}."
+    (0, _) => "{total}, all of it forced by a van."
+    else => "{total}, of which a van forced {wording.distance(vans)}."
+  }
+}
+
+test extra_distance {
+  0, 0     => "No extra distance."
+  1200, 0  => "Extra distance: 1,200 m."
+  0, 360   => "Extra distance: 360 m, all of it forced by a van."
+  100, 360 => "Extra distance: 460 m, of which a van forced 360 m."
+}
