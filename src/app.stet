@@ -62,5 +62,8 @@ pub fn App.end_trip(edit self) {
 }
 
 pub fn App.return_to_map(edit self) {
-  if @screen is :reviewing(_) { @screen = :studying }
+  if @screen is :reviewing(_) {
+    @screen = :studying
+    @study.clear_selection()
+  }
 }

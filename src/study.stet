@@ -8,6 +8,7 @@ pub table Topic | key: Char | plural: Str {
   street        | 's'       | "streets"
   landmark      | 'l'       | "landmarks"
   banned_turn   | 'b'       | "bans"
+  weak_junction | 'w'       | "weak junctions"
 }
 
 // One thing to learn, and the part of the map that it's about.
@@ -52,12 +53,15 @@ fn Study.centre_on(edit self, point: Point) {
   @area = @area.moved(F64(point.east) - @area.east, F64(point.north) - @area.north, @whole_town)
 }
 
+pub fn Study.clear_selection(edit self) { (@selection, @caption) = (none, "") }
+
 // Selects the topic's next item, or with a `step` of -1, its previous one.
-pub fn Study.step(edit self, town: Town, topic: Topic, step: Int) {
+pub fn Study.step(edit self, town: Town, weak: [JunctionId], topic: Topic, step: Int) {
   count = match topic {
     :street => town.street_names().size
     :landmark => town.landmarks.size
     :banned_turn => town.banned_turns.size
+    :weak_junction => weak.size
   }
 
   if count == 0 {
@@ -70,13 +74,13 @@ pub fn Study.step(edit self, town: Town, topic: Topic, step: Int) {
     else => if step > 0 { 0 } else { count - 1 }
   }
 
-  lesson = lesson_for(town, topic, index)
+  lesson = lesson_for(town, weak, topic, index)
   @centre_on(town.junctions[lesson.at].point)
   @caption = "{index + 1}/{count}  {lesson.text}"
   @selection = Selection { topic, index, lesson }
 }
 
-fn lesson_for(town: Town, topic: Topic, index: Size) -> Lesson {
+fn lesson_for(town: Town, weak: [JunctionId], topic: Topic, index: Size) -> Lesson {
   match topic {
     :street => street_lesson(town, town.street_names()[index])
     :landmark => {
@@ -88,6 +92,11 @@ fn lesson_for(town: Town, topic: Topic, index: Size) -> Lesson {
       turn = town.banned_turns.keys()[index]
       legs: List<Leg> = [Leg { from: turn.from, to: turn.via }, Leg { from: turn.via, to: turn.to }]
       Lesson { text: wording.banned_turn(town, turn), at: turn.via, legs }
+    }
+    :weak_junction => {
+      at = weak[index]
+      text = "You've slipped at {wording.junction(town, at)}. These are its ways out."
+      Lesson { text, at, legs: ways_out(town, at) }
     }
   }
 }
@@ -123,8 +132,8 @@ fn street_lesson(town: Town, street: Str) -> Lesson {
   Lesson { text: "{street} is {traffic}.{meetings}", at: legs[legs.size / 2].from, legs }
 }
 
-pub fn Study.overlay(self, town: Town) -> Overlay {
-  pins = map.signs_and_landmarks(town)
+pub fn Study.overlay(self, town: Town, weak: [JunctionId]) -> Overlay {
+  pins = map.signs_and_landmarks(town) + weak.map(at => map.weak_pin(at))
   selection = @selection else return Overlay { pins }
   Overlay {
     pins,

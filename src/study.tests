@@ -6,16 +6,17 @@ const saltmarket: Str = embed "../towns/saltmarket.streets"
 fn caption_after(topic: Topic, steps: [Int]) -> Text {
   town = street_file.parse(saltmarket)
   var study = Study(town)
-  for step in steps { study.step(town, topic, step) }
+  for step in steps { study.step(town, [], topic, step) }
   study.caption
 }
 
 test caption_after {
-  :street, [1]       => "1/8  Abbey Road is two-way. It meets West Wall, Mill Lane, Fish Street and Kiln Hill."
-  :street, [1, 1]    => "2/8  Fish Street is one-way, heading north. It meets Abbey Road, High Street, The Quay and Rope Walk."
-  :landmark, [-1]    => "4/4  Ferry is at the corner of The Quay, Fish Street and Rope Walk."
-  :landmark, [-1, 1] => "1/4  Station is at the corner of Abbey Road and West Wall."
-  :banned_turn, [1]  => "1/1  Heading east on High Street, there's no left turn into Fish Street."
+  :weak_junction, [1] => "There are no weak junctions to show."
+  :street, [1]        => "1/8  Abbey Road is two-way. It meets West Wall, Mill Lane, Fish Street and Kiln Hill."
+  :street, [1, 1]     => "2/8  Fish Street is one-way, heading north. It meets Abbey Road, High Street, The Quay and Rope Walk."
+  :landmark, [-1]     => "4/4  Ferry is at the corner of The Quay, Fish Street and Rope Walk."
+  :landmark, [-1, 1]  => "1/4  Station is at the corner of Abbey Road and West Wall."
+  :banned_turn, [1]   => "1/1  Heading east on High Street, there's no left turn into Fish Street."
 }
 
 type Move = zoom_in | zoom_out | north_east | west

@@ -8,7 +8,7 @@ import ./widgets
 
 pub fn show(edit app: App) {
   widgets.title_bar(app.town.name, "Study the map")
-  widgets.town_map(app.town, app.study.area, app.study.overlay(app.town))
+  widgets.town_map(app.town, app.study.area, app.study.overlay(app.town, app.coach.weakest_first()))
   ui.column(height: :fixed(3), padding: (1, 0), () => {
     legend()
     ui.text(app.study.caption, style: Style { bold: true })
@@ -19,6 +19,7 @@ pub fn show(edit app: App) {
     ("s", "streets"),
     ("l", "landmarks"),
     ("b", "bans"),
+    ("w", "weak"),
     ("+-←→", "view"),
     ("q", "quit"),
   ])
@@ -30,6 +31,7 @@ fn legend() {
     ("◆", "landmark", map.landmark_style),
     ("─►", "one-way", map.one_way_style),
     ("⊘", "banned turn", map.ban_style),
+    ("!", "weak junction", map.weak_style),
     ("↑", "north", Style {}),
   ]
 
@@ -44,8 +46,13 @@ fn legend() {
 
 fn handle_keys(edit app: App) {
   for topic in Topic.all {
-    if ui.is_pressed(:char(topic.key)) { app.study.step(app.town, topic, 1) }
-    if ui.is_pressed(:char(topic.key.upper_ascii())) { app.study.step(app.town, topic, -1) }
+    if ui.is_pressed(:char(topic.key)) {
+      app.study.step(app.town, app.coach.weakest_first(), topic, 1)
+    }
+
+    if ui.is_pressed(:char(topic.key.upper_ascii())) {
+      app.study.step(app.town, app.coach.weakest_first(), topic, -1)
+    }
   }
 
   if ui.is_pressed(:char('+')) or ui.is_pressed(:char('=')) { app.study.zoom_in() }

@@ -147,3 +147,15 @@ test "every screen can be drawn on a terminal of any size" (columns: u8, rows: u
   for keys in ["s+", "\r", "e abbey\r?", escape] { learner.press(keys) }
   expect learner.app.screen is :reviewing(_)
 }
+
+test "a slip is marked on the map, and the next trip goes through it" {
+  var learner = setting_off()
+  learner.press("e abbey\rr fish\rr mill\rl quay\r\r")
+  screen = learner.press("mw")
+  expect screen.contains("━!━") and screen.contains("q quit")
+  expect screen.contains("1/1  You've slipped at the corner of Abbey Road and Fish Street.")
+
+  learner.press("\r")
+  :reciting(recital) = learner.app.screen else panic("no trip began")
+  expect recital.trip.shortest_route().has(2)
+}
