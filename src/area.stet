@@ -48,7 +48,7 @@ pub fn Area.moved(self, east: F64, north: F64, bounds: Area) -> Area {
 
 // Centres the area on a frame. The margins leave room for the names at its edges.
 pub fn Projection.new(area: Area, columns: Size, rows: Size) -> Projection {
-  margin = min(5, columns / 12)
+  margin = (columns / 12).clamp(1, 5)
   across = F64(max(columns - 2 * margin, 1)) / area.width
   down = F64(max(rows - 3, 1)) / area.height
   Projection {

@@ -23,7 +23,7 @@ pub data Overlay {
   leg_color: Color = :green,
   pins: List<Pin> = [],
   vans: List<Leg> = [],
-  // The other streets are faint and have no names.
+  // The other streets are faint and have no names, and are left out where they're crowded.
   shows_only_legs: Bool = false,
 }
 
@@ -34,6 +34,7 @@ pub fn draw(town: Town, area: Area, overlay: Overlay, columns: Size, rows: Size)
   projection = Projection(area, columns, rows)
   cells = town.junctions.map(junction => projection.cell(junction.point))
   all_strokes = strokes(town, cells, overlay)
+    .filter(stroke => stroke.is_heavy or not (overlay.shows_only_legs and stroke.is_crowded()))
   var sheet = Sheet(columns, rows), owners = Map<Text, Int>()
   for stroke in all_strokes {
     owner = owners.get_or_insert(stroke.street, owners.size)
@@ -48,14 +49,11 @@ pub fn draw(town: Town, area: Area, overlay: Overlay, columns: Size, rows: Size)
     if stroke.has_arrow { draw_arrow(edit sheet, stroke) }
   }
 
-  for cell in cells {
-    sheet.symbol(cell, "•", Style { dim: overlay.shows_only_legs })
-  }
-
-  for leg in overlay.legs {
-    for id in [leg.from, leg.to] {
-      sheet.symbol(cells[id], "●", Style { color: overlay.leg_color })
-    }
+  for stroke in all_strokes {
+    if stroke.is_crowded() { continue }
+    dot = if stroke.is_heavy { "●" } else { "•" }
+    style = if stroke.style == one_way_style { Style {} } else { stroke.style }
+    for cell in [stroke.from, stroke.to] { sheet.symbol(cell, dot, style) }
   }
 
   for pin in overlay.pins { sheet.symbol(cells[pin.at], pin.symbol, pin.style) }
@@ -112,6 +110,9 @@ fn Stroke.steps(self) -> Int {
   max((@to.column - @from.column).abs(), (@to.row - @from.row).abs())
 }
 
+// There's no cell between its junctions, so dots for them would hide the road.
+fn Stroke.is_crowded(self) -> Bool { @steps() < 2 }
+
 fn Stroke.is_slanted(self) -> Bool { @from.column != @to.column and @from.row != @to.row }
 
 fn Stroke.cell_at(self, part: Int, whole: Int) -> Cell {
@@ -134,8 +135,8 @@ table arrow(across: Int, down: Int) -> Str {
 
 // An arrow goes near the end of its road, which leaves the middle for a name.
 fn draw_arrow(edit sheet: Sheet, stroke: Stroke) {
+  if stroke.is_crowded() { return }
   steps = stroke.steps()
-  if steps < 2 { return }
   (across, down) = (stroke.to.column - stroke.from.column, stroke.to.row - stroke.from.row)
   cell = if stroke.is_slanted() { stroke.cell_at(3, 4) } else { stroke.cell_at(steps - 1, steps) }
 

@@ -1,6 +1,7 @@
 import ./invent
 import ./models
 import ./street_file
+import ./town { Point }
 
 const saltmarket: Str = embed "../towns/saltmarket.streets"
 
@@ -37,4 +38,13 @@ test "every place in an invented town is named on an 80 by 24 terminal" (seed: I
   picture = study_map(town, 80, 19)
   for street in town.street_names() { expect picture.contains(street.cut(' ').0) }
   for landmark in town.landmarks { expect picture.contains(landmark.name) }
+}
+
+test "where junctions are crowded, a route is drawn as a plain line by itself" {
+  var town = Town { name: "Ribbon" }
+  for i in 0..40 { _ = town.add_junction(Point { east: i * 100, north: 0 }) }
+  for i in 1..40 { town.add_road("Long Road", i - 1, i, is_one_way: false) }
+  legs = List.filled_by(20, i => Leg { from: i, to: i + 1 })
+  frame = draw(town, whole_town(town), Overlay { legs, shows_only_legs: true }, 30, 1)
+  expect frame.text().trim() == "━━━━Long Rd━━━━"
 }
