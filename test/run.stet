@@ -1,39 +1,90 @@
-// Types into the built program, PROGRAM, on a terminal of its own, and checks what it draws.
-//
-// Keep this to starting, a key or two and quitting. Test whole screens with a ui.Session.
+// Types into the built program, PROGRAM, on a terminal of its own. It drives whole trips by the
+// hints, in an invented town and in a street file of 10,000 junctions.
 import exec
+import io
 import net
 import settings
 import tasks
 import extra/tui
 
-// Plays the program's output on `screen`, which is a terminal emulator, until that shows `text`.
-fn wait_for(terminal: net.Conn, edit screen: tui.Pane, text: Str) {
-  while not screen.frame(0).text().contains(text) {
-    output = tasks.limit_waits(10s, () => terminal.next()) catch _ { none }
-    _ = screen.push(output else panic("it didn't show {text}, but {screen.frame(0).text()}"))
+const large_town_side = 100
+
+type Player { terminal: net.ConnId, screen: tui.Pane = tui.Pane.new(120, 40, 0) }
+
+// Plays the program's output on a terminal emulator, until the screen passes the test.
+fn Player.wait_until(edit self, is_ready: fn(Str) -> Bool) -> Text {
+  loop {
+    text = @screen.frame(0).text()
+    if not @screen.is_updating() and is_ready(text) { return text }
+    output = tasks.limit_waits(30s, () => @terminal.next()) catch _ { none }
+    _ = @screen.push(output else panic("it's stuck on this screen: {text}"))
   }
+}
+
+// Types the keys, and returns the screen once it has changed.
+fn Player.press(edit self, keys: Str) -> ignorable Text {
+  before = @screen.frame(0).text()
+  @terminal.add(keys.bytes)
+  @wait_until(text => text != before)
+}
+
+fn Player.drive_a_trip(edit self) {
+  var screen = @press("\r")
+  while not screen.contains("You've arrived") {
+    hint = @press("?").split_text("Try “").last() else panic("there's no hint")
+    call = hint.cut_text("”").0
+    @terminal.add(call.bytes)
+    _ = @wait_until(text => text.contains("> {call}"))
+    screen = @press("\r")
+  }
+
+  review = @press("\r")
+  is_perfect = review.contains("No extra distance") or review.contains("all of it forced by a van")
+  if not review.contains("Route accepted") or not is_perfect { panic("bad review: {review}") }
+}
+
+fn play(command: exec.Command) {
+  options = exec.Start {
+    input: :terminal,
+    output: :terminal,
+    rows: 40,
+    columns: 120,
+    input_permit: exec.any_input(),
+  }
+
+  :started(child) = exec.start(command, options) else panic("it didn't start")
+  terminal = Exec.stream(child, :input) else panic("it has no terminal")
+  var player = Player { terminal }
+  _ = player.wait_until(text => text.contains("Study the map"))
+  for _ in 0..3 { player.drive_a_trip() }
+  player.terminal.add("q".bytes)
+
+  // Read to the end, since it can't end while the terminal's buffer is full.
+  while tasks.limit_waits(30s, () => player.terminal.next()) is not none {}
+  if not exec.wait_for_end(child) is :exited(0) { panic("it didn't end cleanly") }
+}
+
+// A grid in which every third street is one-way.
+fn large_town() -> Text {
+  side = large_town_side
+  var text = ""
+  for x in 0..side {
+    for y in 0..side { text.add("junction {x},{y}: {x * 110} {y * 90}\n") }
+  }
+
+  for i in 0..side {
+    kind = if i % 3 == 1 { "one-way" } else { "street" }
+    text.add("{kind} Row {i} Street: {List.filled_by(side, x => "{x},{i}").join(" ")}\n")
+    text.add("{kind} Column {i} Avenue: {List.filled_by(side, y => "{i},{y}").join(" ")}\n")
+    text.add("landmark Stop {i}: {i},{i * 37 % side}\n")
+  }
+
+  text
 }
 
 fn main() {
   program = settings.program("PROGRAM") else panic("PROGRAM isn't set")
-  options = exec.Start {
-    input: :terminal,
-    output: :terminal,
-    rows: 24,
-    columns: 80,
-    input_permit: exec.any_input(),
-  }
-
-  :started(child) = exec.start(program, options) else panic("it didn't start")
-  terminal = Exec.stream(child, :input) else panic("it has no terminal")
-  var screen = tui.Pane.new(80, 24, 0)
-  wait_for(terminal, edit screen, "Study the map")
-  terminal.add("l".bytes)
-  wait_for(terminal, edit screen, " is at ")
-  terminal.add("q".bytes)
-
-  // Read to the end, since it can't end while the terminal's buffer is full.
-  while tasks.limit_waits(10s, () => terminal.next()) is not none {}
-  if not exec.wait_for_end(child) is :exited(0) { panic("it didn't end cleanly") }
+  play(program)
+  io.save("large.streets", large_town())
+  play("{program} large.streets")
 }
