@@ -13,10 +13,8 @@ const abbreviations: List<(Text, Text)> = [
   ("Terrace", "Ter"),
 ]
 
-// Outside ASCII, everything counts but the curly apostrophe, so that no script loses its marks.
-fn is_part_of_word(char: Char) -> Bool {
-  char is 'a'..='z' | '0'..='9' or (Int(char) > 127 and char != '’')
-}
+// Outside ASCII, everything counts, so that no script loses its marks.
+fn is_part_of_word(char: Char) -> Bool { char is 'a'..='z' | '0'..='9' or Int(char) > 127 }
 
 // Returns the words in lower case, without accents or punctuation.
 pub fn words(text: Str) -> List<Text> {
@@ -46,6 +44,7 @@ test key {
   "Rue de l'Église"   => "rue de leglise"
   "Stratford-on-Avon" => "stratford on avon"
   "5th Ave"           => "5th avenue"
+  "Улица Мира"        => "улица мира"
   "?!"                => ""
 }
 
