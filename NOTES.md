@@ -12,4 +12,20 @@
 4. The route that's shown as the shortest is legal, and no legal route is shorter.
 5. My extra distance adds up, and I'm not blamed for the part that a van caused.
 6. The map stays hidden while I recite.
-7. The junctions that I get wrong come up again in the next trip.
+7. If I have weak junctions, the next trip takes me through one, as long as some trip's shortest route does.
+
+## Other rules
+- A call that's refused leaves the car where it was. One that can't be understood, such as a misspelt street, stays to be corrected and doesn't count.
+- A direction fits any road within 60 degrees of it, so a fork can be called either `ahead` or `left`.
+- A call takes the first turning that fits and is legal. Turnings that a sign forbids aren't counted for `2nd`, but one with a van is.
+- A trip ends as soon as the car gets to the destination, even on the way to a later turning.
+- After each call the learner is told which junction she has reached, as street signs would tell her. She isn't told of extra distance until the end.
+- A van is planned for half of all trips, and a second for a quarter of those. It blocks the road that she's about to take, in both directions, until the trip ends. It's never on her first road or one that she has driven, and it waits for a later road if it could strand her.
+- The shortest route is the one for a town with no vans. A van's share of the extra distance is how much it lengthened the best way on from where she met it.
+- A junction becomes weak if she's refused there, or if it's where a call first goes out of her way. A hint, giving up, or naming a street that isn't ahead counts against the next turn on the best way.
+- A trip with a slip at a junction takes two clean trips through it to mend.
+- A trip isn't set twice running, unless it's the only one through a weak junction.
+- In a town with more than eight landmarks, rule 7 looks only at trips among the eight nearest to the weakest junction and the last trip's two.
+- Street names that differ only in case, accents, punctuation or a usual abbreviation are the same street.
+- A street file needs landmarks at two junctions at least, and a street at every junction. Two junctions can be joined only once, and coordinates are whole metres within 10,000 km of the origin.
+- The exit code is 2 for a bad option or street file, 1 if there's no terminal, and 130 after Ctrl-C.
