@@ -9,7 +9,7 @@ import ./wording
 
 const examples: List<(Text, Text)> = [
   ("north STREET", "sets off. So do east, south and west"),
-  ("left STREET", "drives on to that turning and takes it. So do right and ahead"),
+  ("left STREET", "takes that turning off this street. So do right and ahead"),
   ("ahead", "goes one junction along this street"),
   ("back", "makes a U-turn"),
   ("stop", "drives on to the destination, if it's on this street"),

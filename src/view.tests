@@ -159,3 +159,16 @@ test "a slip is marked on the map, and the next trip goes through it" {
   :reciting(recital) = learner.app.screen else panic("no trip began")
   expect recital.trip.shortest_route().has(2)
 }
+
+test "a long review scrolls" {
+  var learner = setting_off()
+  learner.press("e abbey\r" + "b\r".repeat(40))
+  expect not learner.press(escape).contains("! Practise")
+  expect learner.press("\x1b[B".repeat(20)).contains("! Practise")
+}
+
+test "the help for calls still fits when the conversation gets a scroll bar" {
+  var learner = setting_off()
+  screen = learner.press("?".repeat(11))
+  expect screen.contains("┃") and screen.contains("So do right and ahead")
+}
