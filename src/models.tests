@@ -29,6 +29,16 @@ pub fn tangle(seed: Int) -> Town {
   town
 }
 
+// Returns the first tangle from this seed on that has no traps.
+pub fn drivable_tangle(seed: u32) -> Town {
+  var next = Int(seed)
+  loop {
+    town = tangle(next)
+    if town.landmarks.all(landmark => can_always_reach(town, landmark.at)) { return town }
+    next += 1
+  }
+}
+
 // Returns the route's length, or none if it isn't connected or disobeys a sign.
 pub fn legal_length(town: Town, route: [JunctionId]) -> Int? {
   var metres = 0
@@ -44,6 +54,13 @@ pub fn legal_length(town: Town, route: [JunctionId]) -> Int? {
   }
 
   metres
+}
+
+// Returns each junction that could legally come next on the route.
+pub fn ways_on(town: Town, route: [JunctionId]) -> List<JunctionId> {
+  List
+    .filled_by(town.junctions.size, to => JunctionId(to))
+    .filter(to => legal_length(town, route + [to]) is not none)
 }
 
 // Returns the length of the shortest legal way to finish `route` at `destination`, without driving

@@ -1,10 +1,11 @@
 // What the learner is shown after a trip: her route beside the shortest, and the difference.
 import extra/tui { Color, Style }
 import ./area { Area }
+import ./guide { position_after }
 import ./map { Leg, Overlay, Pin }
 import ./navigation
 import ./recital { Recital }
-import ./town { JunctionId }
+import ./town { JunctionId, Position }
 import ./wording
 
 pub data RouteCard { title: Text, overlay: Overlay, directions: Text }
@@ -19,7 +20,19 @@ pub data Review {
   slips: List<Text>,
 }
 
+// The card's line is unbroken, and goes from `start` along exactly this route.
+spec fn RouteCard.draws(self, start: Position, route: [JunctionId]) -> Bool {
+  @overlay.legs.size == route.size and every i, leg in @overlay.legs {
+    leg.from == position_after(start, route, i).at and leg.to == route[i]
+  }
+}
+
 pub fn Review.new(recital: Recital) -> Review {
+  claim result.hers.draws(recital.trip.start, recital.trip.route)
+
+  // `Trip.shortest_route` claims that this route is legal, and that no legal route is shorter.
+  claim result.shortest.draws(recital.trip.start, recital.trip.shortest_route())
+
   trip = recital.trip
   shortest_route = trip.shortest_route()
   vans = trip.guide.vans.map(van => Leg { from: van.near, to: van.far })

@@ -110,6 +110,32 @@ test "on arrival, stray keys do nothing until Enter shows both routes" {
   expect screen.contains("! Practise the corner of Abbey Road and Mill Lane.")
 }
 
+// Returns the left and the right half of a screen.
+fn halves(screen: Str) -> (Text, Text) {
+  var left_half = "", right_half = ""
+  for line in screen.lines() {
+    for column, char in line.char_list() {
+      if column < 40 { left_half.push_char(char) } else { right_half.push_char(char) }
+    }
+  }
+
+  (left_half, right_half)
+}
+
+test "each half of the review draws and lists its own route" {
+  var learner = setting_off()
+  (hers, shortest) = halves(learner.press("e abbey\rr kiln\rr rope\r\r"))
+
+  // A map abbreviates a street's name, and names only the streets on its route.
+  for text in ["Your route", "Rope Walk", "right Kiln Hill"] {
+    expect hers.contains(text) and not shortest.contains(text)
+  }
+
+  for text in ["Shortest", "Mill Ln", "right Mill Lane"] {
+    expect shortest.contains(text) and not hers.contains(text)
+  }
+}
+
 test "giving up shows the way, even before the car has moved" {
   var learner = setting_off()
   screen = learner.press(escape)
