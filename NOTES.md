@@ -24,7 +24,7 @@
 - The shortest route is the one for a town with no vans. A van's share of the extra distance is how much it lengthened the best way on from where she met it.
 - A junction becomes weak if she's refused there, or if it's where a call first goes out of her way. A hint, giving up, or naming a street that isn't ahead counts against the next turn on the best way.
 - A trip with a slip at a junction takes two clean trips through it to mend.
-- A trip isn't set twice running, unless it's the only one through a weak junction.
+- A trip isn't set twice running, unless it's the only one through a weak junction. Trips between the same two junctions, in the same direction, are the same trip, whichever landmarks name them.
 - In a town with more than eight landmarks, rule 7 looks only at trips among the eight nearest to the weakest junction and the last trip's two.
 - Street names that differ only in case, accents, punctuation or a usual abbreviation are the same street.
 - A street file needs landmarks at two junctions at least, and a street at every junction. Two junctions can be joined only once, and coordinates are whole metres within 10,000 km of the origin.

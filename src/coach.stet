@@ -34,6 +34,11 @@ pub fn Coach.weakest_first(self) -> List<JunctionId> {
   @weakness.keys().sorted_by(at => (-@weakness[at], at))
 }
 
+// Landmarks can share a junction, and another name for one end doesn't make a new trip.
+fn Coach.has_just_set(self, fare: Fare) -> Bool {
+  @last_fare is some(last) and last.from.at == fare.from.at and last.to.at == fare.to.at
+}
+
 // Prefers a trip whose shortest route has a weak junction, then one that she hasn't just driven,
 // then the one with the most weakness, and then one that's long enough to be worth reciting.
 pub fn Coach.next_fare(edit self, town: Frozen<Town>, edit rng: Rng) -> Fare {
@@ -53,7 +58,7 @@ pub fn Coach.next_fare(edit self, town: Frozen<Town>, edit rng: Rng) -> Fare {
   rng.shuffle(edit options)
   (best, _) = options.max_by(((fare, junctions)) => {
     practice = junctions.sum(at => @weakness.get(at) else 0)
-    (practice > 0, @last_fare != fare, practice, junctions.size >= worthwhile_roads)
+    (practice > 0, not @has_just_set(fare), practice, junctions.size >= worthwhile_roads)
   }) else panic("a town has landmarks at two junctions")
 
   @last_fare = best
