@@ -8,6 +8,9 @@ type Weakness = Int where it >= 1
 
 pub data Fare { from: Landmark, to: Landmark }
 
+// A trip that could be set, and the junctions that its shortest route drives on from.
+data Candidate { fare: Fare, junctions: List<JunctionId> }
+
 pub type Coach { pub readonly weakness: Map<JunctionId, Weakness> = Map(), last_fare: Fare? = none }
 
 const passes_per_slip = 2
@@ -20,14 +23,55 @@ const worthwhile_roads = 4
 
 pub fn Coach.new() -> Coach { Coach {} }
 
+pub spec fn Coach.passes_owed(self, at: JunctionId) -> Int { @weakness.get(at) else 0 }
+
+// A slip takes two clean passes to mend, and nothing else changes a junction's weakness.
+pub spec fn Coach.has_learnt(
+  self,
+  before: Coach,
+  passed: Set<JunctionId>,
+  slips: Set<JunctionId>,
+) -> Bool {
+  every at: JunctionId {
+    @passes_owed(at)
+      == if slips.has(at) {
+        before.passes_owed(at) + 2
+      } else if passed.has(at) {
+        max(before.passes_owed(at) - 1, 0)
+      } else {
+        before.passes_owed(at)
+      }
+  }
+}
+
 // `passed` has the junctions that she drove on from, with or without a slip.
 pub fn Coach.record(edit self, passed: Set<JunctionId>, slips: Set<JunctionId>) {
-  for at in passed.difference(slips) {
+  claim @has_learnt(old self, passed, slips)
+
+  for at in passed {
+    invariant every other: JunctionId {
+      @passes_owed(other)
+        == if passed.has(other) and not slips.has(other) and not _rest.has(other) {
+          max((old self).passes_owed(other) - 1, 0)
+        } else {
+          (old self).passes_owed(other)
+        }
+    }
+
+    if slips.has(at) { continue }
     weakness = @weakness.get(at) else continue
     if weakness > 1 { @weakness[at] = weakness - 1 } else { _ = @weakness.swap_remove(at) }
   }
 
-  for at in slips { @weakness[at] = (@weakness.get(at) else 0) + passes_per_slip }
+  spec mended = self
+  for at in slips {
+    invariant every other: JunctionId {
+      @passes_owed(other)
+        == mended.passes_owed(other) + if slips.has(other) and not _rest.has(other) { 2 } else { 0 }
+    }
+
+    @weakness[at] = (@weakness.get(at) else 0) + passes_per_slip
+  }
 }
 
 pub fn Coach.weakest_first(self) -> List<JunctionId> {
@@ -39,11 +83,20 @@ fn Coach.has_just_set(self, fare: Fare) -> Bool {
   @last_fare is some(last) and last.from.at == fare.from.at and last.to.at == fare.to.at
 }
 
-// Prefers a trip whose shortest route has a weak junction, then one that she hasn't just driven,
-// then the one with the most weakness, and then one that's long enough to be worth reciting.
+// The options are shuffled, so that chance chooses among trips that are equally good.
 pub fn Coach.next_fare(edit self, town: Frozen<Town>, edit rng: Rng) -> Fare {
-  landmarks = @shortlist(town, edit rng)
-  var options = List<(Fare, List<JunctionId>)>()
+  claim @last_fare == result and identical(@weakness, old @weakness)
+
+  var options = candidates(town, @shortlist(town, edit rng))
+  rng.shuffle(edit options)
+  best = @best_of(options) else panic("a town has landmarks at two junctions")
+  @last_fare = best.fare
+  best.fare
+}
+
+// Returns every trip between two of the landmarks.
+fn candidates(town: Frozen<Town>, landmarks: [Landmark]) -> List<Candidate> {
+  var options = List<Candidate>()
   for to in landmarks {
     guide = Guide.find(town, to.at, []) else panic("a town with a trap is never loaded")
     for from in landmarks {
@@ -51,23 +104,66 @@ pub fn Coach.next_fare(edit self, town: Frozen<Town>, edit rng: Rng) -> Fare {
       if from.at == to.at { continue }
       if not guide.distances.has(start) { panic("a town with a trap is never loaded") }
       way = guide.shortest_way(start)
-      options.push((Fare { from, to }, [from.at] + way[..way.size - 1]))
+      options.push(Candidate {
+        fare: Fare { from, to },
+        junctions: [from.at] + way[..way.size - 1],
+      })
     }
   }
 
-  rng.shuffle(edit options)
-  (best, _) = options.max_by(((fare, junctions)) => {
-    practice = junctions.sum(at => @weakness.get(at) else 0)
-    (practice > 0, not @has_just_set(fare), practice, junctions.size >= worthwhile_roads)
-  }) else panic("a town has landmarks at two junctions")
+  options
+}
 
-  @last_fare = best
-  best
+spec fn Coach.is_practice(self, trip: Candidate) -> Bool {
+  any at in trip.junctions { @weakness.has(at) }
+}
+
+spec fn Coach.is_repeat(self, trip: Candidate) -> Bool {
+  @last_fare is some(last) and (last.from.at, last.to.at) == (trip.fare.from.at, trip.fare.to.at)
+}
+
+spec fn Coach.passes_owed_on(self, trip: Candidate) -> Int {
+  trip.junctions.sum(at => @passes_owed(at))
+}
+
+// Prefers a trip whose shortest route has a weak junction, then one that she hasn't just driven,
+// then the one with the most weakness, and then one that's long enough to be worth reciting.
+fn Coach.best_of(self, options: [Candidate]) -> Candidate? {
+  claim (result is none) == options.is_empty()
+  claim if result is some(best) { options.has(best) }
+
+  // She's taken through a weak junction if any trip goes through one.
+  claim if result is some(best) {
+    every other in options {
+      if @is_practice(other) { @is_practice(best) }
+    }
+  }
+
+  // A trip is repeated only if no other would do.
+  claim if result is some(best) and @is_repeat(best) {
+    every other in options {
+      @is_repeat(other) or (@is_practice(best) and not @is_practice(other))
+    }
+  }
+
+  // No new trip has more weakness.
+  claim if result is some(best) {
+    every other in options {
+      @is_repeat(other) or @passes_owed_on(other) <= @passes_owed_on(best)
+    }
+  }
+
+  options.max_by(trip => {
+    practice = trip.junctions.sum(at => @weakness.get(at) else 0)
+    (practice > 0, not @has_just_set(trip.fare), practice, trip.junctions.size >= worthwhile_roads)
+  })
 }
 
 // Returns the landmarks that are nearest to the weakest junction, or else any. The last trip's are
 // always there, since that's a trip that's known to pass where she slipped.
 fn Coach.shortlist(self, town: Town, edit rng: Rng) -> List<Landmark> {
+  claim if @last_fare is some(fare) { result.has(fare.from) and result.has(fare.to) }
+
   shuffled = rng.sample(town.landmarks, town.landmarks.size)
   var landmarks = Map.of(shuffled, landmark => (landmark.at, copy landmark)).values()
   if @weakest_first().first() is some(weakest) {

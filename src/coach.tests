@@ -1,4 +1,5 @@
 import ./invent
+import ./models
 import ./street_file
 import ./trip { Trip }
 
@@ -78,4 +79,90 @@ test "a trip isn't set again under the name of another landmark at the same junc
   var coach = Coach(), rng = random.new(seed)
   fares = List.filled_by(10, _ => coach.next_fare(town, edit rng))
   for i in 1..fares.size { expect fares[i].from.at != fares[i - 1].from.at }
+}
+
+test "the trip with the most weakness comes first, and then it takes turns with the next best" (
+  seed: Int,
+) {
+  town = ribbon(5)
+  var coach = Coach(), rng = random.new(seed)
+  coach.record(Set(), Set.of([0, 1, 2, 3]))
+  coach.record(Set(), Set.of([0, 1]))
+  coach.record(Set(), Set.of([0]))
+  fares = List.filled_by(3, _ => coach.next_fare(town, edit rng))
+  expect fares.map(fare => (fare.from.at, fare.to.at)) == [(0, 4), (0, 3), (0, 4)]
+}
+
+test "a large town offers the eight landmarks nearest the weakest junction, and the last two" (
+  seed: Int,
+) {
+  town = ribbon(40)
+  var coach = Coach { last_fare: Fare { from: town.landmarks[20], to: town.landmarks[30] } }
+  var rng = random.new(seed)
+  coach.record(Set(), Set.of([0, 39]))
+  coach.record(Set(), Set.of([0]))
+  expect coach.shortlist(town, edit rng).map(landmark => landmark.at).sorted()
+    == [0, 1, 2, 3, 4, 5, 6, 7, 20, 30]
+}
+
+test "a slip on the last trip is practised, though the landmarks near it all lead elsewhere" (
+  seed: Int,
+) {
+  // The Depot and the Pier are the ends of a bypass, whose middle is just beside ten shops.
+  var text = "junction d: -5000 0\njunction m: 0 0\njunction p: 5000 0\nstreet Bypass: d m p\n"
+  for i in 0..10 {
+    text.add("junction s{i}: {i * 10} 10\nlandmark Shop {i}: s{i}\n")
+  }
+
+  text.add("street Parade: d {List.filled_by(10, i => "s{i}").join(" ")}\n")
+  town = Frozen.of(street_file.parse(text + "landmark Depot: d\nlandmark Pier: p"))
+  (depot, pier, middle) = (town.landmarks[10], town.landmarks[11], 1)
+  var rng = random.new(seed)
+  var coach = Coach {
+    last_fare: each(Fare { from: depot, to: pier }, Fare { from: pier, to: depot }),
+  }
+
+  coach.record(Set(), Set.of([middle]))
+  expect junctions_on(town, coach.next_fare(town, edit rng)).has(middle)
+}
+
+// The slips on each of several trips.
+type Lessons = List<List<u8>> where it.size <= 8
+
+test "trip after trip, the choice follows the rules" (seed: u32, lessons: Lessons) {
+  var plan = models.drivable_tangle(seed)
+  for at in 1..plan.junctions.size {
+    if models.can_always_reach(plan, at) { plan.landmarks.push(Landmark { name: "Stop {at}", at }) }
+  }
+
+  town = Frozen.of(plan)
+  trips = town.landmarks
+    .flat_map(from => town.landmarks.map(to => Fare { from, to }))
+    .filter(fare => fare.from.at != fare.to.at)
+    .map(fare => ((fare.from.at, fare.to.at), junctions_on(town, fare)))
+
+  var coach = Coach(), rng = random.new(seed), owed = List.filled(town.junctions.size, 0)
+  var last: (JunctionId, JunctionId)? = none
+  for lesson in lessons {
+    fare = coach.next_fare(town, edit rng)
+    ends = (fare.from.at, fare.to.at)
+    passed = junctions_on(town, fare)
+    most_on_another = trips
+        .filter(trip => last != trip.0)
+        .map(trip => trip.1.sum(at => owed[at]))
+        .max()
+      else panic("every trip can be driven the other way")
+
+    is_only_practice = most_on_another == 0 and trips.any(trip => trip.1.any(at => owed[at] > 0))
+    expect fare.from.at != fare.to.at and (last == ends) == is_only_practice
+    expect is_only_practice or passed.sum(at => owed[at]) == most_on_another
+
+    slips = Set.of(lesson.first_items(2).map(choice => JunctionId(Int(choice) % owed.size)))
+    coach.record(Set.of(passed), slips)
+    for at in 0..owed.size {
+      if slips.has(at) { owed[at] += 2 } else if passed.has(at) and owed[at] > 0 { owed[at] -= 1 }
+    }
+
+    last = ends
+  }
 }
