@@ -21,12 +21,16 @@ pub fn call_along(recital: Recital, way: [JunctionId]) -> Call {
   navigation.first_instruction(recital.town(), recital.trip.position, recital.to.at, way).0.call
 }
 
-pub fn call_for(recital: Recital, move: Move) -> Call {
-  :wander(choice) = move else return call_along(recital, recital.trip.way_on())
+pub fn next_junction(recital: Recital, move: Move) -> JunctionId {
+  :wander(choice) = move else return recital.trip.way_on()[0]
   options = models.ways_on(recital.town(), route_of(recital))
-  call_along(recital, [options[Int(choice) % options.size]])
+  options[Int(choice) % options.size]
 }
 
-pub fn take_the_best_way(edit recital: Recital) {
-  while not recital.is_over() { recital.call(call_for(recital, :best)) }
+// The best call may cover several roads, and any other covers one.
+pub fn call_for(recital: Recital, move: Move) -> Call {
+  call_along(
+    recital,
+    if move is :best { recital.trip.way_on() } else { [next_junction(recital, move)] },
+  )
 }

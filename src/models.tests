@@ -110,3 +110,24 @@ pub fn beginnings(town: Town) -> List<List<JunctionId>> {
 pub fn can_always_reach(town: Town, destination: JunctionId) -> Bool {
   beginnings(town).all(route => shortest_finish(town, route, destination) is not none)
 }
+
+// Returns whether one of the roads runs between a and b, either way round.
+pub fn joins(roads: [(JunctionId, JunctionId)], a: JunctionId, b: JunctionId) -> Bool {
+  roads.has((a, b)) or roads.has((b, a))
+}
+
+// Returns whether the vans cut this route off, or let a car anywhere take a turn that cuts it off.
+pub fn could_strand(
+  town: Town,
+  route: [JunctionId],
+  destination: JunctionId,
+  vans: [(JunctionId, JunctionId)],
+) -> Bool {
+  if shortest_finish(town, route, destination, vans) is none { return true }
+  beginnings(town).any(other => {
+    shortest_finish(town, other, destination, vans) is not none and ways_on(town, other).any(to => {
+      not joins(vans, other[other.size - 1], to)
+        and shortest_finish(town, other + [to], destination, vans) is none
+    })
+  })
+}

@@ -1,7 +1,7 @@
 // A learner's attempt at one trip: her calls, the replies to them, and where she went wrong.
 import random { Rng }
 import ./calls { Call }
-import ./guide
+import ./guide { Van, is_drivable, position_after, van_is_between }
 import ./navigation { Instruction, Problem }
 import ./town { JunctionId, Landmark, Town }
 import ./trip { Trip }
@@ -12,6 +12,9 @@ pub type Tone = accepted | refused | blocked | hint
 // One line of the conversation.
 pub data Exchange { said: Text, reply: Text, tone: Tone }
 
+// How many roads she drives before a van is due. None comes before her first.
+type RoadCount = Int where it >= 1
+
 pub type Recital {
   pub readonly from: Landmark,
   pub readonly to: Landmark,
@@ -20,9 +23,11 @@ pub type Recital {
   // Where she was refused, needed help or went out of her way.
   pub readonly slips: Set<JunctionId> = Set(),
   pub readonly has_given_up: Bool = false,
-  // For each van that's still to come, how many roads she drives first.
-  vans_due: List<Size> = [],
+  vans_due: List<RoadCount> = [],
 }
+  claim @trip.start.at == @from.at and @trip.guide.destination == @to.at
+  // No van is on any road of her route, whether it was parked before she drove there or after.
+  claim is_drivable(@trip.guide.town, @trip.guide.vans, @trip.start, @trip.route)
 
 // The chance that a trip has a van, and then that it has a second.
 const van_chances = [0.5, 0.25]
@@ -110,6 +115,10 @@ fn Recital.park_van_if_due(edit self, to: JunctionId) {
 }
 
 fn Recital.has_driven_between(self, a: JunctionId, b: JunctionId) -> Bool {
+  claim result == any i, to in @trip.route {
+    van_is_between([Van { near: a, far: b }], position_after(@trip.start, @trip.route, i).at, to)
+  }
+
   var from = @trip.start.at
   for to in @trip.route {
     if (from, to) == (a, b) or (from, to) == (b, a) { return true }

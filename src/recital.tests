@@ -1,4 +1,5 @@
 import ./calls { StreetIndex }
+import ./drivers { Moves }
 import ./invent
 import ./models
 import ./street_file
@@ -6,7 +7,7 @@ import ./street_file
 const saltmarket: Str = embed "../towns/saltmarket.streets"
 
 // Recites a trip from the Station, at a, to another landmark. "?" asks for a hint.
-fn recite(destination: Str, typed: Str, vans_due: List<Size> = []) -> Recital {
+fn recite(destination: Str, typed: Str, vans_due: List<RoadCount> = []) -> Recital {
   town = Frozen.of(street_file.parse(saltmarket))
   to = town.landmarks.first_where(landmark => landmark.name == destination) else fail BadScript {}
   var recital = Recital { ..Recital(town, town.landmarks[0], to), vans_due }
@@ -94,6 +95,73 @@ test "a van stays where it is, and a second can't close the only other way in" {
 test "no van is parked on a road that she has driven" {
   recital = recite("Hospital", "east abbey,back", vans_due: [1])
   expect letters(recital.trip.route) == "ba" and recital.trip.guide.vans.is_empty()
+}
+
+test "a van that would cut her off waits for a later road" {
+  // The only way on from a is to b, where the van can block one side of a loop.
+  town = Frozen.of(street_file.parse("""
+    junction s: 0 0
+    junction a: 100 0
+    junction b: 200 0
+    junction c: 300 0
+    junction d: 250 100
+    street Main Road: s a b c
+    street Loop Lane: b d c
+    landmark Inn: s
+    landmark Pier: c
+    """))
+  var recital = Recital { ..Recital(town, town.landmarks[0], town.landmarks[1]), vans_due: [1] }
+  follow_hints(edit recital)
+  expect drivers.vans_of(recital) == [(2, 3)] and recital.trip.route == [1, 2, 4, 3]
+}
+
+test "half of all trips plan a van, and a quarter of those a second, on any road but the first" {
+  town = Frozen.of(street_file.parse(saltmarket))
+  station_to_ferry = Recital(town, town.landmarks[0], town.landmarks[3])
+  var rng = random.new(1), trips_with = [0; 3], roads = Set<Int>()
+  for _ in 0..4000 {
+    var recital = copy station_to_ferry
+    recital.plan_vans(edit rng)
+    trips_with[recital.vans_due.size] += 1
+    for due in recital.vans_due { roads.add(due) }
+  }
+
+  // The margins are at least three standard deviations.
+  expect 1900 <= trips_with[0] <= 2100 and 1400 <= trips_with[1] <= 1600
+  expect 430 <= trips_with[2] <= 570
+  expect roads.keys().sorted() == [1, 2, 3]
+}
+
+type VansDue = List<u8> where it.size <= 4
+
+test "a van comes on the first road that it may, once it's due" (
+  seed: u32,
+  plan: VansDue,
+  moves: Moves,
+) {
+  town = Frozen.of(models.drivable_tangle(seed))
+  vans_due = plan.map(roads => RoadCount(1 + Int(roads) % 3))
+  var recital = Recital { ..Recital(town, town.landmarks[0], town.landmarks[1]), vans_due }
+  var route: List<JunctionId> = [0], vans = List<(JunctionId, JunctionId)>()
+  for move in moves {
+    if recital.is_over() { break }
+    at = route[route.size - 1]
+    to = drivers.next_junction(recital, move)
+    is_due = vans_due.count(roads => roads < route.size) > vans.size
+    driven = List.filled_by(route.size - 1, i => (route[i], route[i + 1]))
+    if is_due
+        and not models.joins(driven + vans, at, to)
+        and not models.could_strand(town, route, 1, vans + [(at, to)]) {
+      vans.push((at, to))
+    }
+
+    is_blocked = models.joins(vans, at, to)
+    if not is_blocked { route.push(to) }
+    recital.call(drivers.call_along(recital, [to]))
+    expect drivers.route_of(recital) == route and drivers.vans_of(recital) == vans
+    expect recital.exchanges.last()?.tone == if is_blocked { :blocked } else { :accepted }
+    expect recital.is_over() == (route.last() == 1)
+  }
 }
 
 fn follow_hints(edit recital: Recital) {

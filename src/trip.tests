@@ -93,7 +93,9 @@ test "any drive among any vans agrees with the spec" (seed: Int, steps: Steps) {
       }
       :park(choice) => {
         far = Int(choice) % town.junctions.size
-        if trip.park_van(far) { vans.push((at, far)) }
+        is_safe = not models.could_strand(town, route, 1, vans + [(at, far)])
+        expect trip.park_van(far) == is_safe
+        if is_safe { vans.push((at, far)) }
       }
       :take_best_road => if trip.way_on().first() is some(to) {
         own_extra = trip.own_extra_metres
