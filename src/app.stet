@@ -54,6 +54,10 @@ pub fn App.ask_for_hint(edit self) {
 
 // If the car hasn't arrived, this gives up.
 pub fn App.end_trip(edit self) {
+  claim if old @screen is :reciting(recital) and recital.trip.has_arrived() {
+    @coach.has_learnt(old @coach, recital.junctions_passed(), recital.slips)
+  }
+
   if edit @screen is :reciting(recital) {
     if not recital.is_over() { recital.give_up() }
     @coach.record(recital.junctions_passed(), recital.slips)

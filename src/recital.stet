@@ -51,12 +51,25 @@ pub fn Recital.is_over(self) -> Bool { @has_given_up or @trip.has_arrived() }
 
 // Returns the junctions that she drove on from.
 pub fn Recital.junctions_passed(self) -> Set<JunctionId> {
+  claim every at: JunctionId {
+    result.has(at)
+      == any i in 0..@trip.route.size { position_after(@trip.start, @trip.route, i).at == at }
+  }
+
   Set.of(([@trip.start.at] + @trip.route)[..@trip.route.size])
 }
 
 // A call that's refused leaves the car where it was.
 pub fn Recital.call(edit self, call: Call) {
   require not @is_over()
+  claim @exchanges.size == old @exchanges.size + 1
+  claim if @exchanges.last()?.tone == :refused { identical(@trip, old @trip) }
+
+  // Meeting a van is never a slip, and nor is a legal call that costs her nothing.
+  claim if @exchanges.last()?.tone != :refused
+      and @trip.own_extra_metres == old @trip.own_extra_metres {
+    identical(@slips, old @slips)
+  }
 
   way = navigation.way_for(@town(), @trip.position, @to.at, call) catch mistake {
     if mistake.problem is not :needs_compass { @slips.add(mistake.at else @best_instruction().at) }
@@ -88,8 +101,13 @@ data Blocked { to: JunctionId }
 
 // The trip ends as soon as the car gets to the destination, even on the way to a later turning.
 fn Recital.drive_along(edit self, way: [JunctionId]) {
+  claim if @trip.own_extra_metres == old @trip.own_extra_metres { identical(@slips, old @slips) }
+
   extra_before = @trip.own_extra_metres
   for to in way {
+    invariant @trip.own_extra_metres >= extra_before
+    invariant if @trip.own_extra_metres == extra_before { identical(@slips, old @slips) }
+
     (from, was_on_course) = (@trip.position.at, @trip.own_extra_metres == extra_before)
     @park_van_if_due(to)
     @trip.drive(to) catch obstacle {

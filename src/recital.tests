@@ -67,6 +67,43 @@ test slips {
   "east abbey,right kiln" => "b"
 }
 
+test "a hint or a vague mistake counts against the next turn, which may be further on" {
+  typed = "east abbey,right mill,{each("?", "left kiln", "stop")}"
+  expect slips(typed) == "j"
+}
+
+test "only the junctions that she drove on from are passed" {
+  expect letters(recite("Ferry", "east abbey,right mill,left quay").junctions_passed().keys())
+    == "abfj"
+  expect recite("Ferry", "?").junctions_passed().is_empty()
+}
+
+test "a junction is a slip exactly if a road from it made her trip longer" (
+  seed: u32,
+  moves: Moves,
+) {
+  town = Frozen.of(models.drivable_tangle(seed))
+  var recital = Recital { ..Recital(town, town.landmarks[0], town.landmarks[1]), vans_due: [1, 2] }
+  var expected = Set<JunctionId>()
+  for move in moves {
+    if recital.is_over() { break }
+    before = drivers.route_of(recital)
+    recital.call(drivers.call_along(recital, [drivers.next_junction(recital, move)]))
+    vans = drivers.vans_of(recital)
+    if best_total(town, drivers.route_of(recital), vans) > best_total(town, before, vans) {
+      expected.add(before[before.size - 1])
+    }
+
+    expect recital.slips == expected
+  }
+}
+
+// Returns the length of a tangle's trip, if it begins with this route and goes on by the best way.
+fn best_total(town: Town, route: [JunctionId], vans: [(JunctionId, JunctionId)]) -> Int {
+  driven = models.legal_length(town, route) else panic("the route is illegal")
+  driven + (models.shortest_finish(town, route, 1, vans) else panic("she's cut off"))
+}
+
 test "a refused call doesn't move the car" {
   expect letters(recite("Ferry", "east abbey,right fish").trip.route) == "b"
 }

@@ -80,6 +80,7 @@ pub fn Trip.drive(edit self, to: JunctionId) {
   claim if succeeds { @route == old @route + [to] } else { identical(self, old self) }
   claim identical(@guide, old @guide) and @start == old @start
   claim @van_extra_metres == old @van_extra_metres
+  claim @own_extra_metres >= old @own_extra_metres
 
   if @guide.town.refusal(@position, to) is some(refusal) { fail Obstacle.sign(refusal) }
   if guide.is_blocked(@guide.vans, @position.at, to) { fail Obstacle.van }

@@ -1,0 +1,104 @@
+import ./drivers { Move }
+import ./invent
+import ./street_file
+import ./town { JunctionId }
+import ./trip { Trip }
+
+const saltmarket: Str = embed "../towns/saltmarket.streets"
+
+fn App.recital(self) -> Recital {
+  :reciting(recital) = @screen else panic("there's no trip")
+  recital
+}
+
+fn App.say(edit self, typed: Str) {
+  @draft = typed
+  @submit_draft()
+}
+
+fn App.take_the_best_way(edit self) {
+  while not @recital().is_over() { @say(drivers.call_for(@recital(), :best).text()) }
+}
+
+// With this seed, the first trip is from the Station to the Ferry.
+fn setting_off() -> App {
+  var app = App(street_file.parse(saltmarket), 1)
+  app.start_trip()
+  app
+}
+
+test "a slip is mended by the second clean trip through it" {
+  var app = setting_off()
+  app.say("east abbey")
+  app.ask_for_hint()
+  app.take_the_best_way()
+  app.end_trip()
+  for _ in 0..2 {
+    expect app.coach.weakest_first() == [1]
+    app.start_trip()
+    app.take_the_best_way()
+    expect drivers.route_of(app.recital()).has(1)
+    app.end_trip()
+  }
+
+  expect app.coach.weakest_first().is_empty()
+}
+
+test "giving up part of the way is a slip, and what she had typed is forgotten" {
+  var app = setting_off()
+  for typed in ["east abbey", "right mill", "left nowhere"] { app.say(typed) }
+  expect app.draft == "left nowhere"
+  app.end_trip()
+  expect app.coach.weakest_first() == [9]
+  expect app.screen is :reviewing(review) and review.verdict.starts_with("You gave up with 480 m")
+  app.start_trip()
+  expect app.draft == ""
+}
+
+// Returns the junctions that a perfect driver drives on from.
+fn junctions_between(town: Frozen<Town>, from: JunctionId, to: JunctionId) -> List<JunctionId> {
+  trip = Trip.begin(town, from, to) else panic("a trap")
+  ([from] + trip.shortest_route()).filter(at => at != to)
+}
+
+type Action = drive(Move) | hint | give_up | finish
+type Actions = List<Action> where it.size <= 25
+
+test "over a whole session, weak junctions come and go, and shape each trip" (
+  seed: Int,
+  actions: Actions,
+) {
+  var app = App(invent.town_from(seed), seed), owed = List.filled(app.town.junctions.size, 0)
+  var on_some_trip = Set<JunctionId>()
+  for from in app.town.landmarks {
+    for to in app.town.landmarks {
+      on_some_trip.extend(junctions_between(app.town, from.at, to.at))
+    }
+  }
+
+  app.start_trip()
+  for action in actions {
+    match action {
+      :drive(move) => app.say(drivers.call_for(app.recital(), move).text())
+      :hint => app.ask_for_hint()
+      :finish => app.take_the_best_way()
+      :give_up => {}
+    }
+
+    var ended = app.recital()
+    if action is :give_up { ended.give_up() }
+    if not ended.is_over() { continue }
+
+    app.end_trip()
+    route = drivers.route_of(ended)
+    for at in 0..owed.size {
+      is_passed = route[..route.size - 1].has(at)
+      if ended.slips.has(at) { owed[at] += 2 } else if is_passed and owed[at] > 0 { owed[at] -= 1 }
+      expect (app.coach.weakness.get(at) else 0) == owed[at]
+    }
+
+    app.start_trip()
+    next = junctions_between(app.town, app.recital().from.at, app.recital().to.at)
+    expect next.any(at => owed[at] > 0) == on_some_trip.any(at => owed[at] > 0)
+  }
+}
