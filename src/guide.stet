@@ -140,7 +140,8 @@ fn Guide.next_step(self, position: Position) -> JunctionId {
   }) else panic("a sound guide has a way on")
 }
 
-spec fn Guide.is_step(self, position: Position, to: JunctionId) -> Bool {
+// The road to `to` may be driven, and brings the car nearer by its whole length.
+pub spec fn Guide.is_step(self, position: Position, to: JunctionId) -> Bool {
   may_drive(@town, @vans, position, to)
     and @town.road(position.at, to) is some(road)
     and @distances.get(position.moved_to(to)) is some(rest)
@@ -152,12 +153,14 @@ pub fn Guide.shortest_way(self, start: Position) -> List<JunctionId> {
   claim terminates
   claim @leads_there(start, result)
   claim length(@town, start, result) == @distances[start]
+  claim if result.first() is some(to) { @is_step(start, to) }
 
   var way = List<JunctionId>(), position = start
   while position.at != @destination {
     invariant @distances.has(position) and position == position_after(start, way, way.size)
     invariant is_drivable(@town, @vans, start, way)
     invariant length(@town, start, way) + @distances[position] == @distances[start]
+    invariant if way.first() is some(first) { @is_step(start, first) }
     decreases @distances[position]
 
     to = @next_step(position)

@@ -69,6 +69,17 @@ pub fn Trip.shortest_route(self) -> List<JunctionId> {
 pub fn Trip.way_on(self) -> List<JunctionId> {
   claim terminates
   claim @guide.leads_there(@position, result)
+  claim length(@guide.town, @position, result) == @guide.distances[@position]
+  claim every other: List<JunctionId> {
+    if @guide.leads_there(@position, other) {
+      length(@guide.town, @position, other) >= length(@guide.town, @position, result)
+    }
+  } by {
+    guide.no_way_is_shorter(@guide, @position, other)
+  }
+
+  // So `drive` adds nothing to her extra distance for its first road.
+  claim if result.first() is some(to) { @guide.is_step(@position, to) }
 
   @guide.shortest_way(@position)
 }
@@ -80,7 +91,12 @@ pub fn Trip.drive(edit self, to: JunctionId) {
   claim if succeeds { @route == old @route + [to] } else { identical(self, old self) }
   claim identical(@guide, old @guide) and @start == old @start
   claim @van_extra_metres == old @van_extra_metres
+
+  // She's blamed only for leaving the best way on, and that goes round the vans.
   claim @own_extra_metres >= old @own_extra_metres
+  claim if succeeds {
+    (@own_extra_metres == old @own_extra_metres) == @guide.is_step(old @position, to)
+  }
 
   if @guide.town.refusal(@position, to) is some(refusal) { fail Obstacle.sign(refusal) }
   if guide.is_blocked(@guide.vans, @position.at, to) { fail Obstacle.van }

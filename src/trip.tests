@@ -1,5 +1,6 @@
 import ./models
 import ./street_file
+import ./town { Point }
 
 const saltmarket: Str = embed "../towns/saltmarket.streets"
 
@@ -64,6 +65,28 @@ test "a van can't leave a one-way street to be driven into with no way out" {
   var trip = Trip.begin(Frozen.of(town), 0, 1) else panic("a trap")
   expect not trip.park_van(3)
   expect trip.park_van(1)
+}
+
+test "a trip can be longer than 32 bits of metres" {
+  var town = Town { name: "Zigzag" }
+  for i in 0..=250 {
+    _ = town.add_junction(Point {
+      east: i,
+      north: if i % 2 == 0 { -10_000_000 } else { 10_000_000 },
+    })
+
+    if i > 0 { town.add_road("Long Road", i - 1, i, is_one_way: false) }
+  }
+
+  trip = Trip.begin(Frozen.of(town), 0, 250) else panic("a trap")
+  expect trip.shortest_metres() == 5_000_000_000 and trip.shortest_route().size == 250
+}
+
+test "no trip begins from a junction that can't reach the destination" {
+  var town = Town { name: "Slope" }
+  for east in [0, 100] { _ = town.add_junction(Point { east, north: 0 }) }
+  town.add_road("Chute", 0, 1, is_one_way: true)
+  expect Trip.begin(Frozen.of(town), 1, 0) is none
 }
 
 type Step = drive(u8) | park(u8) | take_best_road
