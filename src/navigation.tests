@@ -1,6 +1,7 @@
 import ./calls { StreetIndex }
 import ./models
 import ./street_file
+import ./town { Point }
 
 const saltmarket: Str = embed "../towns/saltmarket.streets"
 
@@ -57,6 +58,78 @@ test roads {
 
 test "a turning that's forbidden isn't counted" {
   expect roads(crescent + "\nno-turn: a b e", "ab", "left crescent") == "cf"
+}
+
+// Main Road forks at b, where it bends to c and more sharply to d. Side Road leaves twice at c.
+const fork = """
+  junction a: 0 0
+  junction b: 100 0
+  junction c: 200 20
+  junction d: 200 -70
+  junction e: 280 120
+  junction f: 190 120
+  street Main Road: a b d
+  street Main Road: b c
+  street Side Road: e c f
+  landmark Inn: a
+  landmark Pier: d
+  """
+
+test "a street that forks goes on along its straightest legal branch" {
+  expect roads(fork, "ab", "ahead") == "c"
+  expect roads(fork + "\nno-turn: a b c", "ab", "ahead") == "d"
+}
+
+test "of two turnings at one junction, the first is the one that fits better" {
+  expect roads(fork, "bc", "north side") == "f" and roads(fork, "bc", "2nd north side") == "e"
+}
+
+fn point_towards(degrees: F64) -> Point {
+  (east, north) = (degrees.to_radians().sin(), degrees.to_radians().cos())
+  Point {
+    east: (east * 10_000.0).to_int_clamped(-10_000, 10_000),
+    north: (north * 10_000.0).to_int_clamped(-10_000, 10_000),
+  }
+}
+
+// Where each word points, clockwise from north, for a car that has this heading.
+fn bearing_of(direction: Direction, heading: Int) -> Int {
+  match direction {
+    :ahead => heading
+    :right => heading + 90
+    :back => heading + 180
+    :left => heading - 90
+    :north => 0
+    :east => 90
+    :south => 180
+    :west => 270
+  }
+}
+
+test "a direction fits a road exactly if it's within 60 degrees" {
+  (heading, direction) = (each(0, 37, 135, 180, 250, 359), each(Direction.all))
+  for degrees in -180..180 {
+    // The half keeps the road clear of the limit itself.
+    off_by = F64(degrees) + 0.5
+    var town = Town { name: "Corner" }
+    from = town.add_junction(point_towards(F64(heading + 180)))
+    at = town.add_junction(Point { east: 0, north: 0 })
+    to = town.add_junction(point_towards(F64(bearing_of(direction, heading)) + off_by))
+    town.add_road("Main Road", from, at, is_one_way: false)
+    town.add_road("Side Road", at, to, is_one_way: false)
+
+    position = Position { at, came_from: from }
+    call = Call.turn(Turning { direction, street: "Side Road" })
+    if off_by.abs() < 60.0 {
+      expect way_for(town, position, to, call) == [to]
+    } else {
+      expect way_for(town, position, to, call) fails Mistake { problem: :other_direction(_), .. }
+    }
+
+    if direction.is_relative {
+      expect (direction_of(town, position, to) == direction) == (off_by.abs() < 45.0)
+    }
+  }
 }
 
 test "a mistake says what's wrong, and where" {
