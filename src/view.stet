@@ -1,11 +1,15 @@
 // Chooses the screen to show.
 import ./app { App }
+import ./map
 import ./recital_screen
 import ./review_screen
 import ./study_screen
 
 // This runs again after every key, so a screen changes the state only inside a key's handler.
 pub fn show(edit app: App) {
+  // The map stays hidden while she recites.
+  claim if old app.screen is :reciting(_) { map.draw never called }
+
   match copy app.screen {
     :studying => study_screen.show(edit app)
     :reciting(recital) => recital_screen.show(edit app, recital)

@@ -5,6 +5,7 @@ import ./street_file
 const saltmarket: Str = embed "../towns/saltmarket.streets"
 
 const up = "\x1b[A"
+const down = "\x1b[B"
 const right = "\x1b[C"
 const left = "\x1b[D"
 const escape = "\x1b"
@@ -66,6 +67,26 @@ test "an arrow types a compass point at first, and then a turn" {
   expect learner.press(up + right + "ab").contains("= east Abbey Road")
   expect learner.press("\r" + right + "mil").contains("= right Mill Lane")
   expect learner.press(left + "x").contains("> right mixl")
+}
+
+fn draft_after(keys: Str) -> Text {
+  var learner = setting_off()
+  learner.press(keys)
+  learner.app.draft
+}
+
+test "each arrow types its own direction" {
+  arrows = [up, right, down, left]
+  expect arrows.map(arrow => draft_after(arrow)).join("") == "north east south west "
+  expect arrows.map(arrow => draft_after("e abbey\r{arrow}")).join("") == "ahead right back left "
+}
+
+test "until the review, she's told how far she has driven, and no other distance" {
+  var learner = setting_off()
+  for (keys, so_far) in [("e abbey\rr kiln\r", "1,080"), ("r rope\r", "1,429")] {
+    screen = learner.press(keys)
+    expect screen.words().filter(word => word[0].is_digit()).join(" ") == "1, {so_far}"
+  }
 }
 
 test "? gives a hint, and keeps the draft" {
@@ -190,7 +211,7 @@ test "a long review scrolls" {
   var learner = setting_off()
   learner.press("e abbey\r" + "b\r".repeat(40))
   expect not learner.press(escape).contains("! Practise")
-  expect learner.press("\x1b[B".repeat(20)).contains("! Practise")
+  expect learner.press(down.repeat(20)).contains("! Practise")
 }
 
 test "the help for calls still fits when the conversation gets a scroll bar" {
