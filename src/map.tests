@@ -48,3 +48,39 @@ test "where junctions are crowded, a route is drawn as a plain line by itself" {
   frame = draw(town, whole_town(town), Overlay { legs, shows_only_legs: true }, 30, 1)
   expect frame.text().trim() == "━━━━Long Rd━━━━"
 }
+
+// Draws a road from junction 0, at the origin, to junction 1.
+fn picture_of_road(east: Int, north: Int, is_one_way: Bool, overlay: Overlay) -> Text {
+  var town = Town { name: "Spur" }
+  _ = town.add_junction(Point { east: 0, north: 0 })
+  _ = town.add_junction(Point { east, north })
+  town.add_road("X", 0, 1, is_one_way)
+  draw(town, whole_town(town), overlay, 31, 13).text()
+}
+
+fn arrows_in(picture: Str) -> Text {
+  "▲ ↗ ► ↘ ▼ ↙ ◄ ↖".words().filter(arrow => picture.contains(arrow)).join("")
+}
+
+test "a one-way street and a route each point the way that they're driven" {
+  (east, north, expected) = each(
+    (0, 100, "▲"),
+    (100, 100, "↗"),
+    (100, 0, "►"),
+    (100, -100, "↘"),
+    (0, -100, "▼"),
+    (-100, -100, "↙"),
+    (-100, 0, "◄"),
+    (-100, 100, "↖"),
+  )
+
+  route = Overlay { legs: [Leg { from: 0, to: 1 }] }
+  expect arrows_in(picture_of_road(east, north, true, Overlay {})) == expected
+  expect arrows_in(picture_of_road(east, north, false, route)) == expected
+  expect arrows_in(picture_of_road(east, north, false, Overlay {})) == ""
+}
+
+test "a van is drawn halfway along its road" {
+  picture = picture_of_road(100, 0, false, Overlay { vans: [Leg { from: 0, to: 1 }] })
+  expect picture.contains("•────────────■X────────────•")
+}

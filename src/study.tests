@@ -19,6 +19,31 @@ test caption_after {
   :banned_turn, [1]   => "1/1  Heading east on High Street, there's no left turn into Fish Street."
 }
 
+// Returns the roads that are picked out, as in "ab bc". The weak junctions are c and f.
+fn roads_after(topic: Topic, steps: [Int]) -> Text {
+  town = street_file.parse(saltmarket)
+  var study = Study(town)
+  for step in steps { study.step(town, [2, 5], topic, step) }
+  letters = "abcdefghijk".char_list()
+  study.overlay(town, [2, 5]).legs.map(leg => "{letters[leg.from]}{letters[leg.to]}").join(" ")
+}
+
+test roads_after {
+  :street, [1, 1]        => "gc kg"
+  :banned_turn, [1]      => "fg gc"
+  :landmark, [-1]        => "kj kg kh"
+  :weak_junction, [1]    => "cb cd"
+  :weak_junction, [1, 1] => "fe fg fj"
+}
+
+test "a street that's one-way only in part says so" {
+  town = street_file.parse(
+    "{saltmarket}\njunction l: 900 0\none-way The Quay: k l\nstreet Dock Road: l h"
+  )
+  expect street_lesson(town, "The Quay").text
+    .starts_with("The Quay is partly one-way, heading east.")
+}
+
 type Move = zoom_in | zoom_out | north_east | west
 
 test "the view never leaves the town, and zooming out shows all of it" (
