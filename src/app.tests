@@ -55,6 +55,12 @@ test "giving up part of the way is a slip, and what she had typed is forgotten" 
   expect app.draft == ""
 }
 
+test "she can't go back to the map in the middle of a trip" {
+  var app = setting_off()
+  app.return_to_map()
+  expect app.screen is :reciting(_)
+}
+
 // Returns the junctions that a perfect driver drives on from.
 fn junctions_between(town: Frozen<Town>, from: JunctionId, to: JunctionId) -> List<JunctionId> {
   trip = Trip.begin(town, from, to) else panic("a trap")

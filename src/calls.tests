@@ -13,10 +13,12 @@ const streets: List<Text> = [
   "The Quay",
 ]
 
-fn index() -> StreetIndex {
+fn index() -> StreetIndex { index_of(streets) }
+
+fn index_of(street_names: [Text]) -> StreetIndex {
   var town = Town { name: "Star" }
   centre = town.add_junction(Point { east: 0, north: 0 })
-  for i, street in streets {
+  for i, street in street_names {
     end = town.add_junction(Point { east: i, north: 100 })
     town.add_road(street, centre, end, is_one_way: false)
   }
@@ -39,6 +41,9 @@ test reading {
   "left into town"      => "left Into Town"
   "second left 5th ave" => "2nd left 5th Avenue"
   "12 left 5"           => "12th left 5th Avenue"
+  "go third b mill r"   => "3rd back Mill Road"
+  "n mill l"            => "north Mill Lane"
+  "a"                   => "ahead"
   "straight on"         => "ahead"
   "U-turn"              => "back"
   "Stop."               => "stop"
@@ -54,4 +59,10 @@ test "a call that's unclear says what it lacks" {
 test "every call reads back from its text" (direction: Direction, nth: Ordinal, choice: u8) {
   call = Call.turn(Turning { direction, nth, street: streets[Int(choice) % streets.size] })
   expect parse(call.text(), index()) == call
+}
+
+test "a street can be called by its full name, whatever that is" (name: Text, rival: Text) {
+  if names.key(name).is_empty() or names.key(name) == names.key(rival) { return }
+  call = Call.turn(Turning { direction: :left, street: name })
+  expect parse(call.text(), index_of([name, rival])) == call
 }

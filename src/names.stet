@@ -40,12 +40,13 @@ fn in_full(word: Str) -> Text {
 pub fn key(name: Str) -> Text { words(name).map(word => in_full(word)).join(" ") }
 
 test key {
-  "  St. John’s   RD" => "street johns road"
-  "Rue de l'Église"   => "rue de leglise"
-  "Stratford-on-Avon" => "stratford on avon"
-  "5th Ave"           => "5th avenue"
-  "Улица Мира"        => "улица мира"
-  "?!"                => ""
+  "  St. John’s   RD"    => "street johns road"
+  "Rue de l'Église"      => "rue de leglise"
+  "Stratford-on-Avon"    => "stratford on avon"
+  "5th Ave"              => "5th avenue"
+  "Ln Dr Cres Sq Pl Ter" => "lane drive crescent square place terrace"
+  "Улица Мира"           => "улица мира"
+  "?!"                   => ""
 }
 
 // Returns whether each typed word begins, or abbreviates, the same word of the name. The name may

@@ -215,3 +215,22 @@ test "no call leads to an illegal move" (seed: Int, direction: Direction, is_sec
     }
   }
 }
+
+test "turnings are counted in order, with no gap for one that's forbidden" (seed: Int) {
+  town = models.tangle(seed)
+  for route in models.beginnings(town) {
+    position = Position { at: route[route.size - 1], came_from: route.get(route.size - 2) }
+    for street in town.street_names() {
+      for direction in Direction.all {
+        var ways = List<List<JunctionId>>()
+        for nth in 1..=4 {
+          call = Call.turn(Turning { direction, street, nth })
+          way = way_for(town, position, 1, call) catch _ { continue }
+          expect ways.size == nth - 1 and not ways.has(way)
+          expect ways.all(earlier => earlier.size <= way.size)
+          ways.push(way)
+        }
+      }
+    }
+  }
+}

@@ -45,6 +45,7 @@ test "the trip ends at the destination, even on the way to a turning" {
 
 test last_reply {
   "east abbey"                     => "You reach the corner of Abbey Road and Mill Lane."
+  "east abbey,right kiln"          => "You reach the corner of High Street, Kiln Hill and Rope Walk."
   "left abbey"                     => "Set off with north, east, south or west, and a street."
   "south mill"                     => "Mill Lane isn't at Station."
   "east abbey,left quay"           => "The Quay isn't ahead of you on Abbey Road."

@@ -61,6 +61,7 @@ test complaint_after_adding {
   "landmark INN: b"                 => "6: there's already a landmark INN"
   "no-turn: a b"                    => "6: expected `no-turn: FROM VIA TO`"
   "junction c: 5 5\nno-turn: a b c" => "7: no street above this line joins b and c"
+  "junction c: 5 5\nno-turn: c b a" => "7: no street above this line joins b and c"
   "junction c: 5 5"                 => "junction c isn't on any street"
 }
 
