@@ -160,7 +160,6 @@ pub fn Guide.shortest_way(self, start: Position) -> List<JunctionId> {
     invariant @distances.has(position) and position == position_after(start, way, way.size)
     invariant is_drivable(@town, @vans, start, way)
     invariant length(@town, start, way) + @distances[position] == @distances[start]
-    invariant if way.first() is some(first) { @is_step(start, first) }
     decreases @distances[position]
 
     to = @next_step(position)

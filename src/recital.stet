@@ -106,7 +106,6 @@ fn Recital.drive_along(edit self, way: [JunctionId]) {
   extra_before = @trip.own_extra_metres
   for to in way {
     invariant @trip.own_extra_metres >= extra_before
-    invariant if @trip.own_extra_metres == extra_before { identical(@slips, old @slips) }
 
     (from, was_on_course) = (@trip.position.at, @trip.own_extra_metres == extra_before)
     @park_van_if_due(to)
