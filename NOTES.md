@@ -1,6 +1,7 @@
 # Notes
 
 ## Open questions
+- **Should a weak junction that no trip goes through be forgotten?** She can slip in a side street that's on no shortest route, and it then stays weak unless she goes out of her way to pass it. In a town with more than eight landmarks, trips stay near it for as long as it's the weakest, so a weak junction across town may never be practised. Rule 7 holds there only as far as the shortlist under Other rules goes.
 - **Should weak junctions outlast a session?** The spec only says that they shape the next trip, and names no file to write. They're forgotten when the program ends.
 - **Are U-turns legal?** The spec accepts any route that obeys one-way streets and banned turns, so a U-turn at a junction is legal unless the street file bans it.
 - **What about a town with a trap of its own,** such as a one-way street that leads nowhere? A legal route could then never finish, so the street file is refused, and the message names the place.
@@ -22,7 +23,7 @@
 - After each call the learner is told which junction she has reached, as street signs would tell her. She isn't told of extra distance until the end.
 - A van is planned for half of all trips, and a second for a quarter of those. It blocks the road that she's about to take, in both directions, until the trip ends. It's never on her first road or one that she has driven, and it waits for a later road if it could strand her, or a car anywhere else in town that's bound for the same place.
 - The shortest route is the one for a town with no vans. A van's share of the extra distance is how much it lengthened the best way on from where she met it.
-- A junction becomes weak if she's refused there, or if it's where a call first goes out of her way. A hint, giving up, or naming a street that isn't ahead counts against the next turn on the best way.
+- A junction becomes weak if she's refused there, or if it's where a call first goes out of her way. Setting off without a compass point doesn't count. A hint, giving up, or naming a street that isn't ahead counts against the next turn on the best way.
 - A trip with a slip at a junction takes two clean trips through it to mend.
 - A trip isn't set twice running, unless it's the only one through a weak junction. Trips between the same two junctions, in the same direction, are the same trip, whichever landmarks name them.
 - In a town with more than eight landmarks, rule 7 looks only at trips among the eight nearest to the weakest junction and the last trip's two.
