@@ -1,6 +1,7 @@
 import ./invent
 import ./models
 import ./street_file
+import ./town { Point }
 import ./trip { Trip }
 
 // Returns the junctions that a perfect driver drives on from.
@@ -124,6 +125,29 @@ test "a slip on the last trip is practised, though the landmarks near it all lea
 
   coach.record(Set(), Set.of([middle]))
   expect junctions_on(town, coach.next_fare(town, edit rng)).has(middle)
+}
+
+// A ribbon of 40 landmarks, with a dead end beside the first. No trip goes down that.
+fn ribbon_with_dead_end() -> (Frozen<Town>, JunctionId) {
+  var town = copy ribbon(40).value
+  dead_end = town.add_junction(Point { east: 0, north: 100 })
+  town.add_road("Blind Alley", 0, dead_end, is_one_way: false)
+  (Frozen.of(town), dead_end)
+}
+
+test "a slip in a dead end doesn't keep her from a weak junction across town" {
+  (town, dead_end) = ribbon_with_dead_end()
+  var coach = Coach(), rng = random.new(1)
+  coach.record(Set(), Set.of([dead_end, 30]))
+  coach.record(Set(), Set.of([dead_end]))
+  expect junctions_on(town, coach.next_fare(town, edit rng)).has(30)
+}
+
+test "nor does it keep every later trip in that corner of the town" {
+  (town, dead_end) = ribbon_with_dead_end()
+  var coach = Coach(), rng = random.new(1)
+  coach.record(Set(), Set.of([dead_end]))
+  expect Set.of(List.filled_by(100, _ => coach.next_fare(town, edit rng).to.at)).size >= 30
 }
 
 // The slips on each of several trips.
