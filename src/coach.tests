@@ -190,3 +190,47 @@ test "trip after trip, the choice follows the rules" (seed: u32, lessons: Lesson
     last = ends
   }
 }
+
+// An invented town has dead ends, signs and many routes of equal length. This one also has a road
+// of shops, which fill the shortlist for a slip in the yard at its far end.
+fn town_with_many_landmarks(seed: u32) -> Frozen<Town> {
+  var town = invent.town_from(seed), end: JunctionId = 0
+  for i in 1..=shortlist_size + 1 {
+    at = town.add_junction(Point { east: i * -100, north: 0 })
+    town.add_road("Parade", end, at, is_one_way: false)
+    if i <= shortlist_size { town.landmarks.push(Landmark { name: "Shop {i}", at }) }
+    end = at
+  }
+
+  Frozen.of(town)
+}
+
+test "in a large town, a trip goes through a weak junction exactly if any trip can" (
+  seed: u32,
+  lessons: Lessons,
+  is_yard_weakest: Bool,
+) {
+  town = town_with_many_landmarks(seed)
+  var on_some_trip = Set<JunctionId>()
+  for to in town.landmarks {
+    guide = Guide.find(town, to.at, []) else panic("a trap")
+    for from in town.landmarks {
+      route = [from.at] + guide.shortest_way(Position { at: from.at })
+      on_some_trip.extend(route[..route.size - 1])
+    }
+  }
+
+  var coach = Coach(), rng = random.new(seed)
+  for lesson in lessons {
+    slips = Set.of(lesson.first_items(2).map(at => JunctionId(Int(at) % town.junctions.size)))
+    coach.record(Set(), slips)
+    if is_yard_weakest {
+      for _ in 0..2 { coach.record(Set(), Set.of([town.junctions.size - 1])) }
+    }
+
+    weak = coach.weakest_first()
+    passed = junctions_on(town, coach.next_fare(town, edit rng))
+    expect weak.any(at => passed.has(at)) == weak.any(at => on_some_trip.has(at))
+    coach.record(Set.of(passed), Set())
+  }
+}
