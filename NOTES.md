@@ -1,7 +1,7 @@
 # Notes
 
 ## Open questions
-- **Should a weak junction that no trip goes through be forgotten?** She can slip in a side street that's on no shortest route, and it then stays weak unless she goes out of her way to pass it. In a town with more than eight landmarks, trips stay near it for as long as it's the weakest, so a weak junction across town may never be practised. Rule 7 holds there only as far as the shortlist under Other rules goes.
+- **Should a weak junction that no trip goes through be forgotten?** She can slip in a side street that's on no shortest route, and it then stays weak unless she goes out of her way to pass it. It's marked on her map, but has no effect on which trips are set. About a fifth of an invented town's junctions are like that.
 - **Should weak junctions outlast a session?** The spec only says that they shape the next trip, and names no file to write. They're forgotten when the program ends.
 - **Are U-turns legal?** The spec accepts any route that obeys one-way streets and banned turns, so a U-turn at a junction is legal unless the street file bans it.
 - **What about a town with a trap of its own,** such as a one-way street that leads nowhere? A legal route could then never finish, so the street file is refused, and the message names the place.
@@ -26,7 +26,7 @@
 - A junction becomes weak if she's refused there, or if it's where a call first goes out of her way. Setting off without a compass point doesn't count. A hint, giving up, or naming a street that isn't ahead counts against the next turn on the best way.
 - A trip with a slip at a junction takes two clean trips through it to mend.
 - A trip isn't set twice running, unless it's the only one through a weak junction. Trips between the same two junctions, in the same direction, are the same trip, whichever landmarks name them.
-- In a town with more than eight landmarks, rule 7 looks only at trips among the eight nearest to the weakest junction and the last trip's two.
+- In a town with more than eight landmarks, the next trip is chosen among the eight nearest to the weakest junction, and the last trip's two. The first time that those miss every weak junction, the whole town is searched, which takes about 4 s for 1,000 landmarks among 10,000 junctions. From then on, junctions that are on no trip are passed over, and a trip through the weakest of the rest is always among the choices. So a trip can still be repeated when one that wasn't among them would do.
 - Street names that differ only in case, accents, punctuation or a usual abbreviation are the same street.
 - A street file needs landmarks at two junctions at least, and a street at every junction. Two junctions can be joined only once, and coordinates are whole metres within 10,000 km of the origin.
 - The exit code is 2 for a bad option or street file, 1 if there's no terminal, and 130 after Ctrl-C.

@@ -1,6 +1,7 @@
 // Remembers a learner's weak junctions, and sets trips that go through them.
 import random { Rng }
 import ./guide { Guide }
+import ./moves
 import ./town { JunctionId, Landmark, Position, Town }
 
 // How many more times she has to get through a junction cleanly before it's no longer weak.
@@ -11,7 +12,13 @@ pub data Fare { from: Landmark, to: Landmark }
 // A trip that could be set, and the junctions that its shortest route drives on from.
 data Candidate { fare: Fare, junctions: List<JunctionId> }
 
-pub type Coach { pub readonly weakness: Map<JunctionId, Weakness> = Map(), last_fare: Fare? = none }
+pub type Coach {
+  pub readonly weakness: Map<JunctionId, Weakness> = Map(),
+  last_fare: Fare? = none,
+  // A trip through each junction that has one. This takes a search for every landmark in town, so
+  // it's none until a shortlist has missed all of her weak junctions.
+  trips_through: Frozen<Map<JunctionId, (Landmark, Landmark)>>? = none,
+}
 
 const passes_per_slip = 2
 
@@ -88,10 +95,19 @@ pub fn Coach.next_fare(edit self, town: Frozen<Town>, edit rng: Rng) -> Fare {
   claim @last_fare == result and identical(@weakness, old @weakness)
 
   var options = candidates(town, @shortlist(town, edit rng))
+  if @trips_through is none and @misses_every_weak_junction(options) {
+    @trips_through = Frozen.of(moves.trips_through(town))
+    options = candidates(town, @shortlist(town, edit rng))
+  }
+
   rng.shuffle(edit options)
   best = @best_of(options) else panic("a town has landmarks at two junctions")
   @last_fare = best.fare
   best.fare
+}
+
+fn Coach.misses_every_weak_junction(self, options: [Candidate]) -> Bool {
+  not @weakness.is_empty() and not options.any(trip => trip.junctions.any(at => @weakness.has(at)))
 }
 
 // Returns every trip between two of the landmarks.
@@ -159,19 +175,31 @@ fn Coach.best_of(self, options: [Candidate]) -> Candidate? {
   })
 }
 
-// Returns the landmarks that are nearest to the weakest junction, or else any. The last trip's are
-// always there, since that's a trip that's known to pass where she slipped.
+// Returns the weakest junction, leaving out any that are known to be on no trip.
+fn Coach.junction_to_practise(self) -> JunctionId? {
+  @weakest_first().first_where(at => @trips_through?.has(at) else true)
+}
+
+// Returns the landmarks that are nearest to the junction to practise, and those of a trip through
+// it if one is known. The last trip's are always there, since it's likely to pass where she
+// slipped.
 fn Coach.shortlist(self, town: Town, edit rng: Rng) -> List<Landmark> {
   claim if @last_fare is some(fare) { result.has(fare.from) and result.has(fare.to) }
 
   shuffled = rng.sample(town.landmarks, town.landmarks.size)
   var landmarks = Map.of(shuffled, landmark => (landmark.at, copy landmark)).values()
-  if @weakest_first().first() is some(weakest) {
-    centre = town.junctions[weakest].point
+  weak = @junction_to_practise()
+  if weak is some(at) {
+    centre = town.junctions[at].point
     landmarks.sort_by(landmark => town.junctions[landmark.at].point.metres_to(centre))
   }
 
   landmarks.truncate(shortlist_size)
+  if weak is some(at) and @trips_through is some(trips) {
+    (from, to) = trips[at]
+    for landmark in [from, to] { landmarks.push_unique(landmark) }
+  }
+
   if @last_fare is some(fare) {
     for landmark in [fare.from, fare.to] { landmarks.push_unique(landmark) }
   }

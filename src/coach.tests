@@ -106,25 +106,31 @@ test "a large town offers the eight landmarks nearest the weakest junction, and 
     == [0, 1, 2, 3, 4, 5, 6, 7, 20, 30]
 }
 
-test "a slip on the last trip is practised, though the landmarks near it all lead elsewhere" (
-  seed: Int,
-) {
-  // The Depot and the Pier are the ends of a bypass, whose middle is just beside ten shops.
+const middle_of_bypass = 1
+
+// The Depot and the Pier are the ends of a bypass, whose middle is just beside ten shops.
+fn bypass_beside_shops() -> Frozen<Town> {
   var text = "junction d: -5000 0\njunction m: 0 0\njunction p: 5000 0\nstreet Bypass: d m p\n"
   for i in 0..10 {
     text.add("junction s{i}: {i * 10} 10\nlandmark Shop {i}: s{i}\n")
   }
 
   text.add("street Parade: d {List.filled_by(10, i => "s{i}").join(" ")}\n")
-  town = Frozen.of(street_file.parse(text + "landmark Depot: d\nlandmark Pier: p"))
-  (depot, pier, middle) = (town.landmarks[10], town.landmarks[11], 1)
+  Frozen.of(street_file.parse(text + "landmark Depot: d\nlandmark Pier: p"))
+}
+
+test "a slip on the last trip is practised, though the landmarks near it all lead elsewhere" (
+  seed: Int,
+) {
+  town = bypass_beside_shops()
+  (depot, pier) = (town.landmarks[10], town.landmarks[11])
   var rng = random.new(seed)
   var coach = Coach {
     last_fare: each(Fare { from: depot, to: pier }, Fare { from: pier, to: depot }),
   }
 
-  coach.record(Set(), Set.of([middle]))
-  expect junctions_on(town, coach.next_fare(town, edit rng)).has(middle)
+  coach.record(Set(), Set.of([middle_of_bypass]))
+  expect junctions_on(town, coach.next_fare(town, edit rng)).has(middle_of_bypass)
 }
 
 // A ribbon of 40 landmarks, with a dead end beside the first. No trip goes down that.
@@ -205,21 +211,26 @@ fn town_with_many_landmarks(seed: u32) -> Frozen<Town> {
   Frozen.of(town)
 }
 
+fn junctions_on_some_trip(town: Frozen<Town>) -> Set<JunctionId> {
+  var junctions = Set<JunctionId>()
+  for to in town.landmarks {
+    guide = Guide.find(town, to.at, []) else panic("a trap")
+    for from in town.landmarks {
+      route = [from.at] + guide.shortest_way(Position { at: from.at })
+      junctions.extend(route[..route.size - 1])
+    }
+  }
+
+  junctions
+}
+
 test "in a large town, a trip goes through a weak junction exactly if any trip can" (
   seed: u32,
   lessons: Lessons,
   is_yard_weakest: Bool,
 ) {
   town = town_with_many_landmarks(seed)
-  var on_some_trip = Set<JunctionId>()
-  for to in town.landmarks {
-    guide = Guide.find(town, to.at, []) else panic("a trap")
-    for from in town.landmarks {
-      route = [from.at] + guide.shortest_way(Position { at: from.at })
-      on_some_trip.extend(route[..route.size - 1])
-    }
-  }
-
+  on_some_trip = junctions_on_some_trip(town)
   var coach = Coach(), rng = random.new(seed)
   for lesson in lessons {
     slips = Set.of(lesson.first_items(2).map(at => JunctionId(Int(at) % town.junctions.size)))
@@ -233,4 +244,26 @@ test "in a large town, a trip goes through a weak junction exactly if any trip c
     expect weak.any(at => passed.has(at)) == weak.any(at => on_some_trip.has(at))
     coach.record(Set.of(passed), Set())
   }
+}
+
+test "the search of the whole town agrees with the route that each trip shows" (
+  seed: u32,
+  is_tangle: Bool,
+) {
+  town = if is_tangle {
+    Frozen.of(models.drivable_tangle(seed))
+  } else {
+    town_with_many_landmarks(seed)
+  }
+
+  trips = moves.trips_through(town)
+  expect Set.of(trips.keys()) == junctions_on_some_trip(town)
+  for at, (from, to) in trips { expect junctions_on(town, Fare { from, to }).has(at) }
+}
+
+test "a trip is found for a weak junction that no landmark near it leads through" (seed: Int) {
+  town = bypass_beside_shops()
+  var coach = Coach(), rng = random.new(seed)
+  coach.record(Set(), Set.of([middle_of_bypass]))
+  expect junctions_on(town, coach.next_fare(town, edit rng)).has(middle_of_bypass)
 }

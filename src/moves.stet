@@ -8,7 +8,8 @@ pub data Trap { position: Position, landmark: Landmark }
 
 type MoveGraph { positions: List<Position>, network: graph.Network, costs: List<u32> }
 
-// Returns everywhere that a car can be: parked at a junction, or just arrived at one.
+// Returns everywhere that a car can be: parked at a junction, or just arrived at one. The parked
+// ones come first, so each has its junction's number.
 fn all_positions(town: Town) -> List<Position> {
   var positions = List.filled_by(town.junctions.size, at => Position { at })
   for came_from, junction in town.junctions {
@@ -37,6 +38,15 @@ fn MoveGraph.new(town: Town, is_open: fn(JunctionId, JunctionId) -> Bool) -> Mov
   MoveGraph { positions, network, costs }
 }
 
+fn MoveGraph.nodes_at(self, at: JunctionId) -> List<Int> {
+  var nodes = List<Int>()
+  for node, position in @positions {
+    if position.at == at { nodes.push(node) }
+  }
+
+  nodes
+}
+
 // Returns the metres to `destination` from each position that can reach it along open roads.
 pub fn distances_to(
   town: Town,
@@ -44,18 +54,53 @@ pub fn distances_to(
   is_open: fn(JunctionId, JunctionId) -> Bool,
 ) -> Map<Position, Int> {
   moves = MoveGraph.new(town, is_open)
-  var arrivals = List<Int>(), distances = Map<Position, Int>()
-  for node, position in moves.positions {
-    if position.at == destination { arrivals.push(node) }
-  }
+  var distances = Map<Position, Int>()
 
   // allow(slow-guard): one pass over the arrivals is nothing beside the search.
-  paths = moves.network.reversed().shortest_paths(arrivals, moves.costs)
+  paths = moves.network.reversed().shortest_paths(moves.nodes_at(destination), moves.costs)
   for node, position in moves.positions {
     if paths.cost(node) is some(metres) { distances[position] = metres }
   }
 
   distances
+}
+
+// Returns the ends of a trip through each junction that any trip's shortest route drives on from.
+// The town mustn't have a trap. A Guide for each landmark would say the same, but far more slowly.
+pub fn trips_through(town: Town) -> Map<JunctionId, (Landmark, Landmark)> {
+  moves = MoveGraph.new(town, (_, _) => true)
+  backwards = moves.network.reversed()
+  var trips = Map<JunctionId, (Landmark, Landmark)>()
+  for to in town.landmarks {
+    // allow(slow-guard): one pass over the arrivals is nothing beside the search.
+    paths = backwards.shortest_paths(moves.nodes_at(to.at), moves.costs)
+
+    // Once two routes to the same place have met, they go on together.
+    var is_followed = List.filled(moves.positions.size, false)
+    for from in town.landmarks {
+      var node = from.at
+      while moves.positions[node].at != to.at and not is_followed[node] {
+        is_followed[node] = true
+        at = moves.positions[node].at
+        if not trips.has(at) { trips[at] = (from, to) }
+        node = moves.next_node(paths, node)
+      }
+    }
+  }
+
+  trips
+}
+
+// Where several roads are equally good, this takes the junction's first, as `Guide.next_step` does.
+fn MoveGraph.next_node(self, paths: graph.ShortestPaths, node: Size) -> Size {
+  edges = @network.out_edges(node)
+  for i, next in @network.successors(node) {
+    if paths.cost(next) is some(rest) and paths.cost(node) == rest + @costs[edges[i]] {
+      return next
+    }
+  }
+
+  panic("a town with a trap is never loaded")
 }
 
 // Returns a place where a legal drive could strand a car, or none if every landmark can be reached
