@@ -66,3 +66,20 @@ test "a missing file or a wrong option is refused before the screen opens" {
   expect run_with(each("missing.streets", "--town x", "home.streets --town 7")) == 2
   expect Stdout.out.is_empty()
 }
+
+// Starts a trip, types the keys, and returns whether that ended it.
+fn gives_up_at(keys: Str) -> Bool {
+  run_as_written()
+  Stdin.after(1s, "\r")
+  Stdin.after(2s, keys)
+  Stdin.after(3s, "\x03")
+  _ = main()
+  Stdout.out.contains("Your route")
+}
+
+test "Esc gives up a trip" { expect gives_up_at("\x1b") }
+
+// A terminal sends Alt and a key as Esc and that key.
+test "Alt-B, which moves the cursor back a word, doesn't" {
+  expect not gives_up_at("east abbey\x1bb")
+}
