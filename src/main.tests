@@ -83,3 +83,13 @@ test "Esc gives up a trip" { expect gives_up_at("\x1b") }
 test "Alt-B, which moves the cursor back a word, doesn't" {
   expect not gives_up_at("east abbey\x1bb")
 }
+
+test "no key but Esc gives up, with Alt or without" {
+  alt = each("", "\x1b")
+  key = each(
+    List.filled_by(128, code => "{Char(u8(code))}").filter(text => text != "\x1b")
+      + ["é", "\x1b[A", "\x1b[D", "\x1b[1;3D", "\x1b[3~", "\x1bOP"]
+  )
+
+  expect not gives_up_at("east abbey{alt}{key}")
+}
