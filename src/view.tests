@@ -16,7 +16,7 @@ fn in_saltmarket() -> Learner { Learner { app: App(street_file.parse(saltmarket)
 
 // Types the keys, and returns the text on the screen.
 fn Learner.press(edit self, keys: Str) -> ignorable Text {
-  @session.send_keys(keys, uses_alt: false)
+  @session.send_keys(keys)
   @session.render((edit provider) => with ui.View = edit provider { show(edit @app) }).text()
 }
 
@@ -165,8 +165,10 @@ test "giving up shows the way, even before the car has moved" {
 
 test "the review leads to the next trip, or back to the map" {
   var learner = setting_off()
-  expect learner.press(escape + "\r").contains("Trip 2, 0 m so far")
-  expect learner.press(escape + "m").contains("Study the map")
+  learner.press(escape)
+  expect learner.press("\r").contains("Trip 2, 0 m so far")
+  learner.press(escape)
+  expect learner.press("m").contains("Study the map")
 }
 
 test "a van is met, driven round and drawn" {
