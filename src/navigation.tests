@@ -1,4 +1,5 @@
 import ./calls { StreetIndex }
+import ./invent
 import ./models
 import ./street_file
 import ./town { Point }
@@ -130,6 +131,12 @@ test "a direction fits a road exactly if it's within 60 degrees" {
       expect (direction_of(town, position, to) == direction) == (off_by.abs() < 45.0)
     }
   }
+}
+
+test "a short cut in an invented town can be called as a left turn" {
+  // She's heading east on Pound Way, and Forge Street goes off to the north-west.
+  call = Call.turn(Turning { direction: :left, street: "Forge Street" })
+  expect way_for(invent.town_from(8), Position { at: 20, came_from: 19 }, 0, call) == [25]
 }
 
 test "a mistake says what's wrong, and where" {
