@@ -139,6 +139,39 @@ test "a short cut in an invented town can be called as a left turn" {
   expect way_for(invent.town_from(8), Position { at: 20, came_from: 19 }, 0, call) == [25]
 }
 
+// Returns every word that's at all true of the last road of a route, which has one road or two.
+fn true_directions(town: Town, route: [JunctionId]) -> List<Direction> {
+  points = route.map(at => town.junctions[at].point)
+  [.., at, to] = points else panic("a route has a road")
+  (east, north) = (to.east - at.east, to.north - at.north)
+  (facing_east, facing_north) = (at.east - points[0].east, at.north - points[0].north)
+  forward = east * facing_east + north * facing_north
+  rightward = east * facing_north - north * facing_east
+  Direction.all.filter(direction => match direction {
+    :ahead => forward > 0
+    :right => rightward > 0
+    :back => forward < 0
+    :left => rightward < 0
+    :north => north > 0
+    :east => east > 0
+    :south => north < 0
+    :west => east < 0
+  })
+}
+
+test "in an invented town, any direction that's true of a turning takes it" (seed: Int) {
+  town = invent.town_from(seed)
+  for route in models.beginnings(town) {
+    position = Position { at: route[route.size - 1], came_from: route.get(route.size - 2) }
+    for to in models.ways_on(town, route) {
+      street = town.junctions[position.at].roads[to].street
+      for direction in true_directions(town, route + [to]) {
+        expect way_for(town, position, 0, :turn(Turning { direction, street })) == [to]
+      }
+    }
+  }
+}
+
 test "a mistake says what's wrong, and where" {
   expect roads(saltmarket, "a", each("left abbey", "ahead", "back", "stop")) fails Mistake {
     problem: :needs_compass,
