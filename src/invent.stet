@@ -6,7 +6,9 @@ import ./town { JunctionId, Landmark, Point, Town, Turn }
 // A town of this shape fills an 80 by 24 terminal, with room for every name.
 const columns = 6
 const rows = 5
-const block_width = 210
+
+// A diagonal has to be within 60 degrees of both sides of its block, so that either can name it.
+const block_width = 200
 const block_height = 120
 
 const gap_count = 9
