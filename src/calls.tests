@@ -66,3 +66,11 @@ test "a street can be called by its full name, whatever that is" (name: Text, ri
   call = Call.turn(Turning { direction: :left, street: name })
   expect parse(call.text(), index_of([name, rival])) == call
 }
+
+test "a street whose name is in quotation marks can be called without them" {
+  expect parse("left mira", index_of(["«Mira» Road"])).text() == "left «Mira» Road"
+}
+
+test "so can one that was pasted into its file with an invisible character" {
+  expect parse("left mill lane", index_of(["\u{200b}Mill Lane"])) is :turn(_)
+}
