@@ -1,5 +1,6 @@
 // Compares street names as a driver would, ignoring case, accents, punctuation and abbreviations.
 import text_search
+import unicode
 
 const abbreviations: List<(Text, Text)> = [
   ("Street", "St"),
@@ -13,14 +14,20 @@ const abbreviations: List<(Text, Text)> = [
   ("Terrace", "Ter"),
 ]
 
-// Outside ASCII, everything counts, so that no script loses its marks.
-fn is_part_of_word(char: Char) -> Bool { char is 'a'..='z' | '0'..='9' or Int(char) > 127 }
+// Outside ASCII, combining marks count, so that no script loses its vowels. A modifier symbol is an
+// accent by itself, which people type for an apostrophe.
+fn is_part_of_word(char: Char) -> Bool {
+  if Int(char) <= 127 { return char is 'a'..='z' | '0'..='9' }
+  category = unicode.category(char)
+  is_punctuation = category.label.starts_with("P") or category is :modifier_symbol
+  not is_punctuation and not unicode.is_default_ignorable(char)
+}
 
 // Returns the words in lower case, without accents or punctuation.
 pub fn words(text: Str) -> List<Text> {
   var plain = ""
   for char in text_search.fold(text).chars {
-    if char.is_space() or char == '-' {
+    if char.is_space() or unicode.category(char) is :dash_punctuation {
       plain.push(' ')
     } else if is_part_of_word(char) {
       plain.push_char(char)
