@@ -84,3 +84,20 @@ test "a van is drawn halfway along its road" {
   picture = picture_of_road(100, 0, false, Overlay { vans: [Leg { from: 0, to: 1 }] })
   expect picture.contains("•────────────■X────────────•")
 }
+
+// Draws two streets that run east, the second above the first.
+fn picture_of_streets(lower: Str, upper: Str, columns: Size) -> Text {
+  var town = Town { name: "Comb" }
+  for (east, north) in [(0, 0), (1000, 0), (0, 300), (1000, 300)] {
+    _ = town.add_junction(Point { east, north })
+  }
+
+  town.add_road(lower, 0, 1, is_one_way: false)
+  town.add_road(upper, 2, 3, is_one_way: false)
+  study_map(town, columns, 9)
+}
+
+test "High Street East isn't labelled as High Street where its name doesn't fit" {
+  picture = picture_of_streets("High Street", "High Street East", 15)
+  expect picture.count("High St") == 1
+}
