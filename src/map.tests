@@ -88,7 +88,7 @@ test "a van is drawn halfway along its road" {
 // Draws two streets that run east, the second above the first.
 fn picture_of_streets(lower: Str, upper: Str, columns: Size) -> Text {
   var town = Town { name: "Comb" }
-  for (east, north) in [(0, 0), (1000, 0), (0, 300), (1000, 300)] {
+  for (east, north) in [(0, 0), (1000, 0), (0, 1000), (1000, 1000)] {
     _ = town.add_junction(Point { east, north })
   }
 
@@ -100,4 +100,26 @@ fn picture_of_streets(lower: Str, upper: Str, columns: Size) -> Text {
 test "High Street East isn't labelled as High Street where its name doesn't fit" {
   picture = picture_of_streets("High Street", "High Street East", 15)
   expect picture.count("High St") == 1
+}
+
+const similar_names: List<Text> = [
+  "Quay",
+  "Quay Road",
+  "QUAY RD North",
+  "Quay Road North Parade",
+  "Quay Lane",
+]
+
+test "however narrow the map is, no street is labelled with the name of another" {
+  (lower, upper) = (each(similar_names), each(similar_names))
+  if lower == upper { return }
+  for columns in 8..40 {
+    picture = picture_of_streets(lower, upper, columns)
+    labels = picture.lines().map(line => names.key(line.replace("─", " ").replace("•", " ")))
+
+    // Row 4 is halfway between the two streets.
+    for i, label in labels {
+      expect label != names.key(if i < 4 { lower } else { upper })
+    }
+  }
 }
