@@ -59,7 +59,7 @@ pub fn draw(town: Town, area: Area, overlay: Overlay, columns: Size, rows: Size)
   for pin in overlay.pins { sheet.symbol(cells[pin.at], pin.symbol, pin.style) }
   for van in overlay.vans { draw_van(edit sheet, cells[van.from], cells[van.to]) }
   named = all_strokes.filter(stroke => stroke.is_heavy or not overlay.shows_only_legs)
-  draw_labels(edit sheet, cells, overlay.pins, named, owners)
+  draw_labels(edit sheet, town, cells, overlay.pins, named, owners)
   sheet.frame
 }
 
@@ -151,6 +151,7 @@ fn draw_van(edit sheet: Sheet, from: Cell, to: Cell) {
 
 fn draw_labels(
   edit sheet: Sheet,
+  town: Town,
   cells: [Cell],
   pins: [Pin],
   strokes: [Stroke],
@@ -170,10 +171,15 @@ fn draw_labels(
   // Slanted streets and short ones have the fewest places for a name, so they choose first.
   order =
     by_street.entry_list().sorted_by(entry => (not entry.value[0].is_slanted(), entry.value.size))
+  street_keys = Set.of(town.street_names().map(street => names.key(street)))
   for MapEntry { key: street, value: visible } in order {
-    // In a tight spot, "Chapel" is better than no name for Chapel Way.
-    for label in [names.short(street)[..], street.cut_last(' ').0] {
-      if label_street(edit sheet, label, visible, owners[street]) { break }
+    if label_street(edit sheet, names.short(street), visible, owners[street]) { continue }
+
+    // In a tight spot, "Chapel" is better than no name for Chapel Way, unless a street is called
+    // that.
+    front = street.cut_last(' ').0
+    if not street_keys.has(names.key(front)) {
+      _ = label_street(edit sheet, front, visible, owners[street])
     }
   }
 }
