@@ -74,3 +74,7 @@ test "a street whose name is in quotation marks can be called without them" {
 test "so can one that was pasted into its file with an invisible character" {
   expect parse("left mill lane", index_of(["\u{200b}Mill Lane"])) is :turn(_)
 }
+
+test "a very long call is read at once" {
+  expect reading("left {"on ".repeat(20_000)}mill lane") == "left Mill Lane"
+}
