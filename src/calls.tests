@@ -78,3 +78,10 @@ test "so can one that was pasted into its file with an invisible character" {
 test "a very long call is read at once" {
   expect reading("left {"on ".repeat(20_000)}mill lane") == "left Mill Lane"
 }
+
+// A slow reading would run past the test's time limit.
+test "no word makes a call slow to read, however often it's repeated" {
+  word = each("into onto on along ahead turn go left 2nd stop the mill rd".words().list())
+  words = "{word} ".repeat(20_000)
+  expect reading("left {words}nowhere") fails :unknown_street
+}
