@@ -29,15 +29,15 @@ pub type Unclear = no_direction | no_street | unknown_street | several_streets(L
 
 data Street { name: Text, words: List<Text> }
 
-// The town's street names, by their keys.
-pub type StreetIndex { streets: Map<Text, Street> }
+// The town's street names, by their keys, and how many words the longest has.
+pub type StreetIndex { streets: Map<Text, Street>, most_words: Size }
 
 pub fn StreetIndex.new(town: Town) -> StreetIndex {
   streets = Map.of(
     town.street_names(),
     name => (names.key(name), Street { name, words: names.words(name) }),
   )
-  StreetIndex { streets }
+  StreetIndex { streets, most_words: streets.map((_, street) => street.words.size).max() else 0 }
 }
 
 pub table direction_named(word: Str) -> Direction? {
@@ -82,13 +82,19 @@ pub fn parse(text: Str, index: StreetIndex) -> Call {
 
 // Returns none if the words are only filler, as in "straight on".
 fn StreetIndex.find(self, words: [Text]) -> Text? {
-  if @streets.get(names.key(words.join(" "))) is some(street) { return street.name }
-  if (try words.first()) is "into" | "onto" | "on" | "along" | "ahead" | "turn" {
-    return @find(words[1..])
+  var rest = words
+  loop {
+    // A name may itself begin with filler, as Into Town does.
+    if rest.size <= @most_words and @streets.get(names.key(rest.join(" "))) is some(street) {
+      return street.name
+    }
+
+    if (try rest.first()) is not ("into" | "onto" | "on" | "along" | "ahead" | "turn") { break }
+    rest = rest[1..]
   }
 
   matches = @streets.filter_map((_, street) => {
-    if names.begins(words, street.words) { copy street.name } else { none }
+    if names.begins(rest, street.words) { copy street.name } else { none }
   })
 
   if matches.size > 1 { fail Unclear.several_streets(matches) }
