@@ -1,7 +1,10 @@
 # Notes
 
 ## Open questions
-- **Should a weak junction that no trip goes through be forgotten?** She can slip in a side street that's on no shortest route, and it then stays weak unless she goes out of her way to pass it. It's marked on her map, but has no effect on which trips are set. About a fifth of an invented town's junctions are like that.
+- **How should equally short routes count towards a weak junction?** Only the one that's shown counts for rule 7, and she doesn't see it until afterwards. If she always takes another that misses the junction, she makes no mistake, but it never mends, and she keeps getting the trips through it. That's possible for about one in eight of the junctions that an invented town's trips go through. And about one junction in twenty is only on routes that tie with those shown, so a slip there is never practised. Instead, any shortest route could count, and a faultless trip could mend the junctions that it was set for.
+- **Should a metre or two out of her way be a slip?** Any extra distance is. Each road's length is rounded down, so even a route that's exactly as long as the shortest can cost her 1 m and a slip, if it has fewer junctions on its slanted streets. Instead, lengths could be kept more finely, and a small margin forgiven.
+- **Should a gentle fork be `left`?** A road that leaves at less than 30 degrees can only be called `ahead` or by the compass, and one that doubles back as sharply only `back`. Calling either `left` is refused, and is a slip. Invented towns have no such roads, but a street file may. Instead, `left` could take any road on that side when none fits better.
+- **Should a weak junction that no trip goes through be forgotten?** She can slip in a side street that's on no shortest route, and it then stays weak unless she goes out of her way to pass it. It's marked on her map, but doesn't keep her from practising the others. About a fifth of an invented town's junctions are like that.
 - **Should weak junctions outlast a session?** The spec only says that they shape the next trip, and names no file to write. They're forgotten when the program ends.
 - **Are U-turns legal?** The spec accepts any route that obeys one-way streets and banned turns, so a U-turn at a junction is legal unless the street file bans it.
 - **What about a town with a trap of its own,** such as a one-way street that leads nowhere? A legal route could then never finish, so the street file is refused, and the message names the place.
@@ -18,15 +21,18 @@
 ## Other rules
 - A call that's refused leaves the car where it was. One that can't be understood, such as a misspelt street, stays to be corrected and doesn't count.
 - A direction fits any road within 60 degrees of it, so a fork can be called either `ahead` or `left`.
+- Where a street forks, the car follows its straightest legal branch, for `stop` and for finding a turning as well as for `ahead`. She has to call the other branch as a turning.
 - A call takes the first turning that fits and is legal. Turnings that a sign forbids aren't counted for `2nd`, but one with a van is.
 - A trip ends as soon as the car gets to the destination, even on the way to a later turning.
 - After each call the learner is told which junction she has reached, as street signs would tell her. She isn't told of extra distance until the end.
 - A van is planned for half of all trips, and a second for a quarter of those. It blocks the road that she's about to take, in both directions, until the trip ends. It's never on her first road or one that she has driven, and it waits for a later road if it could strand her, or a car anywhere else in town that's bound for the same place.
-- The shortest route is the one for a town with no vans. A van's share of the extra distance is how much it lengthened the best way on from where she met it.
+- A road's length is the straight line between its junctions, rounded down to a whole metre.
+- The shortest route is the one for a town with no vans. If several are equally short, the same one is always shown. A van's share of the extra distance is how much it lengthened the best way on from where she met it.
 - A junction becomes weak if she's refused there, or if it's where a call first goes out of her way. Setting off without a compass point doesn't count. A hint, giving up, or naming a street that isn't ahead counts against the next turn on the best way.
 - A trip with a slip at a junction takes two clean trips through it to mend.
 - A trip isn't set twice running, unless it's the only one through a weak junction. Trips between the same two junctions, in the same direction, are the same trip, whichever landmarks name them.
 - In a town with more than eight landmarks, the next trip is chosen among the eight nearest to the weakest junction, and the last trip's two. The first time that those miss every weak junction, the whole town is searched, which takes about 4 s for 1,000 landmarks among 10,000 junctions. From then on, junctions that are on no trip are passed over, and a trip through the weakest of the rest is always among the choices. So a trip can still be repeated when one that wasn't among them would do.
-- Street names that differ only in case, accents, punctuation or a usual abbreviation are the same street.
+- Street names that differ only in case, accents, punctuation, invisible characters or a usual abbreviation are the same street.
+- Where a street's name doesn't fit on the map, its last word is left out, unless that would make it another street's name.
 - A street file needs landmarks at two junctions at least, and a street at every junction. Two junctions can be joined only once, and coordinates are whole metres within 10,000 km of the origin.
 - The exit code is 2 for a bad option or street file, 1 if there's no terminal, and 130 after Ctrl-C.
