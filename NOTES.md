@@ -4,10 +4,6 @@
 - **How should equally short routes count towards a weak junction?** Only the one that's shown counts for rule 7, and she doesn't see it until afterwards. If she always takes another that misses the junction, she makes no mistake, but it never mends, and she keeps getting the trips through it. That's possible for about one in eight of the junctions that an invented town's trips go through. And about one junction in twenty is only on routes that tie with those shown, so a slip there is never practised. Instead, any shortest route could count, and a faultless trip could mend the junctions that it was set for.
 - **Should a metre or two out of her way be a slip?** Any extra distance is. Each road's length is rounded down, so even a route that's exactly as long as the shortest can cost her 1 m and a slip, if it has fewer junctions on its slanted streets. Instead, lengths could be kept more finely, and a small margin forgiven.
 - **Should a gentle fork be `left`?** A road that leaves at less than 30 degrees can only be called `ahead` or by the compass, and one that doubles back as sharply only `back`. Calling either `left` is refused, and is a slip. Invented towns have no such roads, but a street file may. Instead, `left` could take any road on that side when none fits better.
-- **Should a weak junction that no trip goes through be forgotten?** She can slip in a side street that's on no shortest route, and it then stays weak unless she goes out of her way to pass it. It's marked on her map, but doesn't keep her from practising the others. About a fifth of an invented town's junctions are like that.
-- **Should weak junctions outlast a session?** The spec only says that they shape the next trip, and names no file to write. They're forgotten when the program ends.
-- **Are U-turns legal?** The spec accepts any route that obeys one-way streets and banned turns, so a U-turn at a junction is legal unless the street file bans it.
-- **What about a town with a trap of its own,** such as a one-way street that leads nowhere? A legal route could then never finish, so the street file is refused, and the message names the place.
 
 ## Rules that must always hold
 1. If my route is connected and obeys the one-way streets and banned turns, it's accepted, however long it is.
@@ -16,9 +12,10 @@
 4. The route that's shown as the shortest is legal, and no legal route is shorter.
 5. My extra distance adds up, and I'm not blamed for the part that a van caused.
 6. The map stays hidden while I recite.
-7. If I have weak junctions, the next trip takes me through one, as long as some trip's shortest route does.
+7. If I have weak junctions, the next trip takes me through one, as long as the shortest route that's shown for some trip does.
 
 ## Other rules
+- A U-turn at a junction is legal unless it's banned.
 - A call that's refused leaves the car where it was. One that can't be understood, such as a misspelt street, stays to be corrected and doesn't count.
 - A direction fits any road within 60 degrees of it, so a fork can be called either `ahead` or `left`.
 - Where a street forks, the car follows its straightest legal branch, for `stop` and for finding a turning as well as for `ahead`. She has to call the other branch as a turning.
@@ -30,9 +27,12 @@
 - The shortest route is the one for a town with no vans. If several are equally short, the same one is always shown. A van's share of the extra distance is how much it lengthened the best way on from where she met it.
 - A junction becomes weak if she's refused there, or if it's where a call first goes out of her way. Setting off without a compass point doesn't count. A hint, giving up, or naming a street that isn't ahead counts against the next turn on the best way.
 - A trip with a slip at a junction takes two clean trips through it to mend.
+- A weak junction that's on no trip's shown route stays marked until she passes it cleanly, and never holds back the others.
+- Weak junctions are forgotten when the program ends. The owner wants them to outlast a session, in a later ticket.
 - A trip isn't set twice running, unless it's the only one through a weak junction. Trips between the same two junctions, in the same direction, are the same trip, whichever landmarks name them.
 - In a town with more than eight landmarks, the next trip is chosen among the eight nearest to the weakest junction, and the last trip's two. The first time that those miss every weak junction, the whole town is searched, which takes about 4 s for 1,000 landmarks among 10,000 junctions. From then on, junctions that are on no trip are passed over, and a trip through the weakest of the rest is always among the choices. So a trip can still be repeated when one that wasn't among them would do.
 - Street names that differ only in case, accents, punctuation, invisible characters or a usual abbreviation are the same street.
 - Where a street's name doesn't fit on the map, its last word is left out, unless that would make it another street's name.
 - A street file needs landmarks at two junctions at least, and a street at every junction. Two junctions can be joined only once, and coordinates are whole metres within 10,000 km of the origin.
+- A town with a trap, such as a one-way street that leads nowhere, is refused, and the message names the place.
 - The exit code is 2 for a bad option or street file, 1 if there's no terminal, and 130 after Ctrl-C.
