@@ -221,3 +221,59 @@ test "the help for calls still fits when the conversation gets a scroll bar" {
   screen = learner.press("?".repeat(11))
   expect screen.contains("┃") and screen.contains("So do right and ahead")
 }
+
+// The shortest route that's shown goes by b, and the other side of the block is by d.
+fn square_town(d: Str = "0 200") -> Text {
+  """
+    junction a: 0 0
+    junction b: 200 0
+    junction c: 200 200
+    junction d: {d}
+    street High Street: a b
+    street Mill Lane: b c
+    street Kiln Hill: a d
+    street Park Road: d c
+    landmark Station: a
+    landmark Ferry: c
+
+    """
+}
+
+// With this seed, the first trip is from the Station to the Ferry, and the first three have no van.
+fn setting_off_in(file: Str) -> Learner {
+  var learner = Learner { app: App(street_file.parse(file), 4) }
+  expect learner.press("\r").contains("Station → Ferry")
+  learner
+}
+
+// She's at the review of her first trip, with b as her only weak junction.
+fn after_a_slip_in_the_square() -> Learner {
+  var learner = setting_off_in(square_town())
+  learner.press("east High Street\rright Mill Lane\rleft Mill Lane\r\r")
+  expect learner.app.coach.weakest_first() == [1]
+  learner
+}
+
+// Drives the next trip by way of d, after these keys, and stops at its review.
+fn Learner.go_round_the_block(edit self, first_keys: Str = "") {
+  is_outward = @press("\r").contains("Station → Ferry")
+  calls = if is_outward { "n kiln\rr park\r" } else { "w park\rl kiln\r" }
+  review = @press("{first_keys}{calls}\r")
+  expect review.contains("Route accepted. No extra distance.")
+  expect halves(review).1.contains("Mill Lane")
+}
+
+test "two faultless trips mend a weak junction, though she takes an equally short route" {
+  var learner = after_a_slip_in_the_square()
+  learner.go_round_the_block()
+  expect learner.app.coach.weakest_first() == [1]
+  learner.go_round_the_block()
+  expect learner.press("mw").contains("There are no weak junctions to show.")
+}
+
+test "a trip with a hint doesn't mend a junction that she went round" {
+  var learner = after_a_slip_in_the_square()
+  learner.go_round_the_block("?")
+  learner.go_round_the_block()
+  expect learner.app.coach.weakest_first().has(1)
+}
