@@ -2,10 +2,11 @@
 import random { Rng }
 import ./calls { StreetIndex }
 import ./coach { Coach }
+import ./guide
 import ./recital { Recital }
 import ./review { Review }
 import ./study { Study }
-import ./town { Town }
+import ./town { JunctionId, Town }
 
 pub type Screen = studying | reciting(Recital) | reviewing(Frozen<Review>)
 
@@ -56,6 +57,18 @@ pub fn App.ask_for_hint(edit self) {
 pub fn App.end_trip(edit self) {
   claim if old @screen is :reciting(recital) and recital.trip.has_arrived() {
     @coach.has_learnt(old @coach, recital.junctions_passed(), recital.slips)
+  }
+
+  // A faultless trip with no van counts towards every weak junction that it was set for.
+  claim if old @screen is :reciting(recital)
+      and recital.trip.has_arrived()
+      and recital.slips.is_empty()
+      and recital.trip.guide.vans.is_empty() {
+    every at: JunctionId {
+      if guide.drives_on_from(recital.trip.start, recital.trip.shortest_route(), at) {
+        @coach.passes_owed(at) == max((old @coach).passes_owed(at) - 1, 0)
+      }
+    }
   }
 
   if edit @screen is :reciting(recital) {

@@ -1,5 +1,6 @@
 import ./drivers { Move }
 import ./invent
+import ./models
 import ./street_file
 import ./town { JunctionId }
 import ./trip { Trip }
@@ -18,6 +19,20 @@ fn App.say(edit self, typed: Str) {
 
 fn App.take_the_best_way(edit self) {
   while not @recital().is_over() { @say(drivers.call_for(@recital(), :best).text()) }
+}
+
+// Where several roads are equally good, she takes the last, and the route that's shown the first.
+fn App.take_another_best_way(edit self) {
+  while not @recital().is_over() {
+    trip = @recital().trip
+    to = models.ways_on(@town, drivers.route_of(@recital())).last_where(to => {
+      var trial = copy trip
+      trial.drive(to) catch _ { return false }
+      trial.own_extra_metres == trip.own_extra_metres
+    }) else panic("she's cut off")
+
+    @say(drivers.call_along(@recital(), [to]).text())
+  }
 }
 
 // With this seed, the first trip is from the Station to the Ferry.
@@ -67,7 +82,28 @@ fn junctions_between(town: Frozen<Town>, from: JunctionId, to: JunctionId) -> Li
   ([from] + trip.shortest_route()).filter(at => at != to)
 }
 
-type Action = drive(Move) | hint | give_up | finish
+test "a trip counts towards the junctions that it was set for, unless she slips or meets a van" (
+  seed: Int,
+) {
+  var app = App(invent.town_from(seed), seed)
+  app.coach.record(Set(), Set.of(List.filled_by(app.town.junctions.size, at => JunctionId(at))))
+  for needs_hint in [false, true, false, false] {
+    app.start_trip()
+    if needs_hint { app.ask_for_hint() }
+    app.take_another_best_way()
+    (ended, owed) = (app.recital(), copy app.coach.weakness)
+    app.end_trip()
+
+    has_met_van = ended.exchanges.any(exchange => exchange.tone is :blocked)
+    for at in junctions_between(app.town, ended.from.at, ended.to.at) {
+      if ended.slips.has(at) or not owed.has(at) { continue }
+      is_pass = drivers.route_of(ended).has(at) or not (needs_hint or has_met_van)
+      expect (app.coach.weakness.get(at) else 0) == owed[at] - if is_pass { 1 } else { 0 }
+    }
+  }
+}
+
+type Action = drive(Move) | hint | give_up | finish | finish_another_way
 type Actions = List<Action> where it.size <= 25
 
 test "over a whole session, weak junctions come and go, and shape each trip" (
@@ -88,6 +124,7 @@ test "over a whole session, weak junctions come and go, and shape each trip" (
       :drive(move) => app.say(drivers.call_for(app.recital(), move).text())
       :hint => app.ask_for_hint()
       :finish => app.take_the_best_way()
+      :finish_another_way => app.take_another_best_way()
       :give_up => {}
     }
 
@@ -97,8 +134,11 @@ test "over a whole session, weak junctions come and go, and shape each trip" (
 
     app.end_trip()
     route = drivers.route_of(ended)
+    set_for = junctions_between(app.town, ended.from.at, ended.to.at)
+    has_met_van = ended.exchanges.any(exchange => exchange.tone is :blocked)
+    counts_in_full = route.last() == ended.to.at and ended.slips.is_empty() and not has_met_van
     for at in 0..owed.size {
-      is_passed = route[..route.size - 1].has(at)
+      is_passed = route[..route.size - 1].has(at) or (counts_in_full and set_for.has(at))
       if ended.slips.has(at) { owed[at] += 2 } else if is_passed and owed[at] > 0 { owed[at] -= 1 }
       expect (app.coach.weakness.get(at) else 0) == owed[at]
     }

@@ -112,6 +112,10 @@ pub spec fn position_after(start: Position, way: [JunctionId], count: Int) -> Po
   Position { at: way[count - 1], came_from: if count == 1 { start.at } else { way[count - 2] } }
 }
 
+pub spec fn drives_on_from(start: Position, way: [JunctionId], at: JunctionId) -> Bool {
+  any i in 0..way.size { position_after(start, way, i).at == at }
+}
+
 pub spec fn is_drivable(town: Town, vans: [Van], start: Position, way: [JunctionId]) -> Bool {
   every i in 0..way.size { may_drive(town, vans, position_after(start, way, i), way[i]) }
 }
