@@ -1,7 +1,6 @@
 # Notes
 
 ## Open questions
-- **How should equally short routes count towards a weak junction?** Only the one that's shown counts for rule 7, and she doesn't see it until afterwards. If she always takes another that misses the junction, she makes no mistake, but it never mends, and she keeps getting the trips through it. That's possible for about one in eight of the junctions that an invented town's trips go through. And about one junction in twenty is only on routes that tie with those shown, so a slip there is never practised. Instead, any shortest route could count, and a faultless trip could mend the junctions that it was set for.
 - **Should a metre or two out of her way be a slip?** Any extra distance is. Each road's length is rounded down, so even a route that's exactly as long as the shortest can cost her 1 m and a slip, if it has fewer junctions on its slanted streets. Instead, lengths could be kept more finely, and a small margin forgiven.
 - **Should a gentle fork be `left`?** A road that leaves at less than 30 degrees can only be called `ahead` or by the compass, and one that doubles back as sharply only `back`. Calling either `left` is refused, and is a slip. Invented towns have no such roads, but a street file may. Instead, `left` could take any road on that side when none fits better.
 
@@ -13,6 +12,7 @@
 5. My extra distance adds up, and I'm not blamed for the part that a van caused.
 6. The map stays hidden while I recite.
 7. If I have weak junctions, the next trip takes me through one, as long as the shortest route that's shown for some trip does.
+8. A faultless trip with no van always counts towards the weak junctions that it was set for.
 
 ## Other rules
 - A U-turn at a junction is legal unless it's banned.
@@ -26,7 +26,7 @@
 - A road's length is the straight line between its junctions, rounded down to a whole metre.
 - The shortest route is the one for a town with no vans. If several are equally short, the same one is always shown. A van's share of the extra distance is how much it lengthened the best way on from where she met it.
 - A junction becomes weak if she's refused there, or if it's where a call first goes out of her way. Setting off without a compass point doesn't count. A hint, giving up, or naming a street that isn't ahead counts against the next turn on the best way.
-- A trip with a slip at a junction takes two clean trips through it to mend.
+- A trip with a slip at a junction takes two clean passes to mend, and a junction gets one pass a trip at most. She passes each junction that she drives on from. If she arrives with no slip and meets no van, she also passes each one that the shown shortest route drives on from, whether she went through it or not.
 - A weak junction that's on no trip's shown route stays marked until she passes it cleanly, and never holds back the others.
 - Weak junctions are forgotten when the program ends. The owner wants them to outlast a session, in a later ticket.
 - A trip isn't set twice running, unless it's the only one through a weak junction. Trips between the same two junctions, in the same direction, are the same trip, whichever landmarks name them.

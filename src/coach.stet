@@ -51,7 +51,7 @@ pub spec fn Coach.has_learnt(
   }
 }
 
-// `passed` has the junctions that she drove on from, with or without a slip.
+// `passed` has the junctions that the trip counts towards, with or without a slip.
 pub fn Coach.record(edit self, passed: Set<JunctionId>, slips: Set<JunctionId>) {
   claim @has_learnt(old self, passed, slips)
 

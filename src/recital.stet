@@ -1,9 +1,9 @@
 // A learner's attempt at one trip: her calls, the replies to them, and where she went wrong.
 import random { Rng }
 import ./calls { Call }
-import ./guide { Van, is_drivable, position_after, van_is_between }
+import ./guide { Van, drives_on_from, is_drivable, position_after, van_is_between }
 import ./navigation { Instruction, Problem }
-import ./town { JunctionId, Landmark, Town }
+import ./town { JunctionId, Landmark, Position, Town }
 import ./trip { Trip }
 import ./wording
 
@@ -49,14 +49,30 @@ pub fn Recital.town(self) -> read Town { @trip.guide.town.value }
 
 pub fn Recital.is_over(self) -> Bool { @has_given_up or @trip.has_arrived() }
 
-// Returns the junctions that she drove on from.
+// Returns the junctions that she drove on from. She can't know which shortest route will be shown,
+// so if she arrives with no slip and meets no van, that route's junctions count too.
 pub fn Recital.junctions_passed(self) -> Set<JunctionId> {
   claim every at: JunctionId {
     result.has(at)
-      == any i in 0..@trip.route.size { position_after(@trip.start, @trip.route, i).at == at }
+      == (drives_on_from(@trip.start, @trip.route, at)
+        or (@trip.has_arrived()
+          and @slips.is_empty()
+          and @trip.guide.vans.is_empty()
+          and drives_on_from(@trip.start, @trip.shortest_route(), at)))
   }
 
-  Set.of(([@trip.start.at] + @trip.route)[..@trip.route.size])
+  driven = departures(@trip.start, @trip.route)
+  if not (@trip.has_arrived() and @slips.is_empty() and @trip.guide.vans.is_empty()) {
+    return driven
+  }
+
+  driven.union(departures(@trip.start, @trip.shortest_route()))
+}
+
+fn departures(start: Position, way: [JunctionId]) -> Set<JunctionId> {
+  claim every at: JunctionId { result.has(at) == drives_on_from(start, way, at) }
+
+  Set.of(([start.at] + way)[..way.size])
 }
 
 // A call that's refused leaves the car where it was.
