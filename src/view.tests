@@ -277,3 +277,21 @@ test "a trip with a hint doesn't mend a junction that she went round" {
   learner.go_round_the_block()
   expect learner.app.coach.weakest_first().has(1)
 }
+
+fn review_by_way_of(d: Str) -> Text {
+  var learner = setting_off_in(square_town(d))
+  learner.press("north Kiln Hill\rright Park Road\r\r")
+}
+
+test "up to 20 m out of her way is reported, but isn't a slip" {
+  (d, metres) = each(("0 202", 2), ("0 220", 20))
+  review = review_by_way_of(d)
+  expect review.contains("Route accepted. Extra distance: {metres} m.")
+  expect not review.contains("Practise")
+}
+
+test "21 m out of her way is a slip" {
+  review = review_by_way_of("1 221")
+  expect review.contains("Route accepted. Extra distance: 21 m.")
+  expect review.contains("! Practise the corner of High Street and Kiln Hill.")
+}
