@@ -4,11 +4,11 @@ import random
 import ./town { JunctionId, Landmark, Point, Town, Turn }
 
 // Returns a tangle in which streets fork, loop, overlap and meet each other more than once. It may
-// have traps.
-pub fn tangle(seed: Int) -> Town {
+// have traps. Its junctions are on a grid whose blocks are `width` metres wide.
+pub fn tangle(seed: Int, width: Int = 100) -> Town {
   var rng = random.new(seed), town = Town { name: "Tangle" }
   for cell in rng.sample(List.filled_by(16, i => i), rng.between(2, 7)) {
-    _ = town.add_junction(Point { east: cell % 4 * 100, north: cell / 4 * 70 })
+    _ = town.add_junction(Point { east: cell % 4 * width, north: cell / 4 * width * 7 / 10 })
   }
 
   size = town.junctions.size
@@ -30,10 +30,10 @@ pub fn tangle(seed: Int) -> Town {
 }
 
 // Returns the first tangle from this seed on that has no traps.
-pub fn drivable_tangle(seed: u32) -> Town {
+pub fn drivable_tangle(seed: u32, width: Int = 100) -> Town {
   var next = Int(seed)
   loop {
-    town = tangle(next)
+    town = tangle(next, width)
     if town.landmarks.all(landmark => can_always_reach(town, landmark.at)) { return town }
     next += 1
   }

@@ -81,11 +81,14 @@ pub fn Recital.call(edit self, call: Call) {
   claim @exchanges.size == old @exchanges.size + 1
   claim if @exchanges.last()?.tone == :refused { identical(@trip, old @trip) }
 
-  // Meeting a van is never a slip, and nor is a legal call that costs her nothing.
+  // Meeting a van is never a slip, and nor is a legal call that costs her 20 m or less.
   claim if @exchanges.last()?.tone != :refused
-      and @trip.own_extra_metres == old @trip.own_extra_metres {
+      and @trip.own_extra_metres <= old @trip.own_extra_metres + 20 {
     identical(@slips, old @slips)
   }
+
+  // One that costs her more is a slip at a junction on her route.
+  claim if @trip.own_extra_metres > old @trip.own_extra_metres + 20 { @has_slip_on_route() }
 
   way = navigation.way_for(@town(), @trip.position, @to.at, call) catch mistake {
     if mistake.problem is not :needs_compass { @slips.add(mistake.at else @best_instruction().at) }
@@ -110,6 +113,10 @@ pub fn Recital.call(edit self, call: Call) {
 
   reply = "You reach {wording.junction(@town(), @trip.position.at)}."
   @exchanges.push(Exchange { said: call.text(), reply, tone: :accepted })
+}
+
+spec fn Recital.has_slip_on_route(self) -> Bool {
+  any i in 0..@trip.route.size { @slips.has(position_after(@trip.start, @trip.route, i).at) }
 }
 
 // A van is on the road from the car to this junction.

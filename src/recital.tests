@@ -79,24 +79,68 @@ test "only the junctions that she drove on from are passed" {
   expect recite("Ferry", "?").junctions_passed().is_empty()
 }
 
-test "a junction is a slip exactly if a road from it made her trip longer" (
+// Returns a call for one road, or for a legal way of several.
+fn call_for_roads(recital: Recital, move: drivers.Move, further: [u8]) -> Call {
+  route = drivers.route_of(recital)
+  var way: List<JunctionId> = [drivers.next_junction(recital, move)]
+  for choice in further {
+    options = models.ways_on(recital.town(), route + way)
+    way.push(options[Int(choice) % options.size])
+  }
+
+  drivers.call_along(recital, way)
+}
+
+type Further = List<u8> where it.size <= 3
+type LongMoves = List<(drivers.Move, Further)> where it.size <= 20
+
+test "a call is a slip exactly where it has first made her trip over 20 m longer" (
   seed: u32,
-  moves: Moves,
+  moves: LongMoves,
 ) {
-  town = Frozen.of(models.drivable_tangle(seed))
+  // Among the smaller blocks, it can take several roads to lose 20 m.
+  town = Frozen.of(models.drivable_tangle(seed, width: each(4, 10, 100)))
   var recital = Recital { ..Recital(town, town.landmarks[0], town.landmarks[1]), vans_due: [1, 2] }
   var expected = Set<JunctionId>()
-  for move in moves {
+  for (move, further) in moves {
     if recital.is_over() { break }
-    before = drivers.route_of(recital)
-    recital.call(drivers.call_along(recital, [drivers.next_junction(recital, move)]))
-    vans = drivers.vans_of(recital)
-    if best_total(town, drivers.route_of(recital), vans) > best_total(town, before, vans) {
-      expected.add(before[before.size - 1])
+
+    // A new van stops the car, so only these ones matter to the roads that the call drives.
+    (before, vans) = (drivers.route_of(recital), drivers.vans_of(recital))
+    recital.call(call_for_roads(recital, move, further))
+    route = drivers.route_of(recital)
+    for i in before.size..route.size {
+      if best_total(town, route[..i + 1], vans) - best_total(town, before, vans) > 20 {
+        expected.add(route[i - 1])
+        break
+      }
     }
 
     expect recital.slips == expected
   }
+}
+
+// The Lane leaves the Bypass and joins it again four times, and is 10 m longer each time.
+fn beside_a_bypass(typed: Str) -> Recital {
+  var text = "junction s: -100 0\njunction j0: 0 0\nstreet Lane: s j0\n"
+  for i in 1..=4 {
+    text.add("junction bend{i}: {i * 240 - 120} 35\njunction j{i}: {i * 240} 0\n")
+    text.add("street Lane: j{i - 1} bend{i} j{i}\nstreet Bypass: j{i - 1} j{i}\n")
+  }
+
+  town = Frozen.of(street_file.parse(text + "landmark Inn: s\nlandmark Pier: j4"))
+  var recital = Recital(town, town.landmarks[0], town.landmarks[1])
+  for part in typed.split(',') { recital.call(calls.parse(part, StreetIndex(town))) }
+  recital
+}
+
+test "small detours add up within a call, but not from one call to the next" {
+  in_one_call = beside_a_bypass("east lane,stop")
+  third_fork = in_one_call.trip.route[4]
+  expect in_one_call.trip.own_extra_metres == 40 and in_one_call.slips.keys() == [third_fork]
+
+  in_several = beside_a_bypass("east lane,ahead,ahead,ahead,ahead,stop")
+  expect in_several.trip.own_extra_metres == 40 and in_several.slips.is_empty()
 }
 
 // Returns the length of a tangle's trip, if it begins with this route and goes on by the best way.
