@@ -1,7 +1,6 @@
 # Notes
 
 ## Open questions
-- **Should a metre or two out of her way be a slip?** Any extra distance is. Each road's length is rounded down, so even a route that's exactly as long as the shortest can cost her 1 m and a slip, if it has fewer junctions on its slanted streets. Instead, lengths could be kept more finely, and a small margin forgiven.
 - **Should a gentle fork be `left`?** A road that leaves at less than 30 degrees can only be called `ahead` or by the compass, and one that doubles back as sharply only `back`. Calling either `left` is refused, and is a slip. Invented towns have no such roads, but a street file may. Instead, `left` could take any road on that side when none fits better.
 
 ## Rules that must always hold
@@ -13,6 +12,7 @@
 6. The map stays hidden while I recite.
 7. If I have weak junctions, the next trip takes me through one, as long as the shortest route that's shown for some trip does.
 8. A faultless trip with no van always counts towards the weak junctions that it was set for.
+9. Every metre of my extra distance is reported, whether or not it's a slip.
 
 ## Other rules
 - A U-turn at a junction is legal unless it's banned.
@@ -25,7 +25,7 @@
 - A van is planned for half of all trips, and a second for a quarter of those. It blocks the road that she's about to take, in both directions, until the trip ends. It's never on her first road or one that she has driven, and it waits for a later road if it could strand her, or a car anywhere else in town that's bound for the same place.
 - A road's length is the straight line between its junctions, rounded down to a whole metre.
 - The shortest route is the one for a town with no vans. If several are equally short, the same one is always shown. A van's share of the extra distance is how much it lengthened the best way on from where she met it.
-- A junction becomes weak if she's refused there, or if it's where a call first goes out of her way. Setting off without a compass point doesn't count. A hint, giving up, or naming a street that isn't ahead counts against the next turn on the best way.
+- A junction becomes weak if she's refused there, or if it's where what a call has added to her own extra distance first passes 20 m. Each call is judged alone. Setting off without a compass point doesn't count. A hint, giving up, or naming a street that isn't ahead counts against the next turn on the best way.
 - A trip with a slip at a junction takes two clean passes to mend, and a junction gets one pass a trip at most. She passes each junction that she drives on from. If she arrives with no slip and meets no van, she also passes each one that the shown shortest route drives on from, whether she went through it or not.
 - A weak junction that's on no trip's shown route stays marked until she passes it cleanly, and never holds back the others.
 - Weak junctions are forgotten when the program ends. The owner wants them to outlast a session, in a later ticket.

@@ -20,7 +20,7 @@ pub type Recital {
   pub readonly to: Landmark,
   pub readonly trip: Trip,
   pub readonly exchanges: List<Exchange> = [],
-  // Where she was refused, needed help or went out of her way.
+  // Where she was refused, needed help or went well out of her way.
   pub readonly slips: Set<JunctionId> = Set(),
   pub readonly has_given_up: Bool = false,
   vans_due: List<RoadCount> = [],
@@ -31,6 +31,10 @@ pub type Recital {
 
 // The chance that a trip has a van, and then that it has a second.
 const van_chances = [0.5, 0.25]
+
+// A call may add this much to her extra distance and not be a slip, since nobody can judge so
+// little from memory.
+const forgiven_metres = 20
 
 pub fn Recital.new(town: Frozen<Town>, take from: Landmark, take to: Landmark) -> Recital {
   trip = Trip.begin(town, from.at, to.at) else panic("a town with a trap is never loaded")
@@ -124,13 +128,22 @@ data Blocked { to: JunctionId }
 
 // The trip ends as soon as the car gets to the destination, even on the way to a later turning.
 fn Recital.drive_along(edit self, way: [JunctionId]) {
-  claim if @trip.own_extra_metres == old @trip.own_extra_metres { identical(@slips, old @slips) }
+  claim if @trip.own_extra_metres <= old @trip.own_extra_metres + forgiven_metres {
+    identical(@slips, old @slips)
+  } else {
+    @has_slip_on_route()
+  }
 
   extra_before = @trip.own_extra_metres
   for to in way {
-    invariant @trip.own_extra_metres >= extra_before
+    invariant if @trip.own_extra_metres - extra_before <= forgiven_metres {
+      identical(@slips, old @slips)
+    } else {
+      @has_slip_on_route()
+    }
 
-    (from, was_on_course) = (@trip.position.at, @trip.own_extra_metres == extra_before)
+    from = @trip.position.at
+    was_on_course = @trip.own_extra_metres - extra_before <= forgiven_metres
     @park_van_if_due(to)
     @trip.drive(to) catch obstacle {
       match obstacle {
@@ -140,7 +153,10 @@ fn Recital.drive_along(edit self, way: [JunctionId]) {
     }
 
     // One call is one decision, so only the first junction where it strays counts against her.
-    if was_on_course and @trip.own_extra_metres > extra_before { @slips.add(from) }
+    if was_on_course and @trip.own_extra_metres - extra_before > forgiven_metres {
+      @slips.add(from)
+    }
+
     if @trip.has_arrived() { return }
   }
 }
