@@ -1,5 +1,6 @@
 // A Session runs the view with no terminal.
 import extra/term_ui as ui
+import ./recital { Recital }
 import ./street_file
 
 const saltmarket: Str = embed "../towns/saltmarket.streets"
@@ -294,4 +295,57 @@ test "21 m out of her way is a slip" {
   review = review_by_way_of("1 221")
   expect review.contains("Route accepted. Extra distance: 21 m.")
   expect review.contains("! Practise the corner of High Street and Kiln Hill.")
+}
+
+// High Street runs north through b, where Mill Lane leaves it for the Ferry at d.
+fn fork_town(d: Str = "-70 400") -> Text {
+  """
+    junction a: 0 0
+    junction b: 0 200
+    junction c: 0 400
+    junction d: {d}
+    street High Street: a b c
+    street Mill Lane: b d
+    landmark Station: a
+    landmark Ferry: d
+
+    """
+}
+
+fn Learner.recital(self) -> Recital {
+  :reciting(recital) = @app.screen else panic("there's no trip")
+  recital
+}
+
+test "a gentle fork to the left can be called left, and so can one that doubles back" {
+  var learner = setting_off_in(fork_town(each("-70 400", "-70 0")))
+  review = learner.press("north High Street\rleft Mill Lane\r\r")
+  expect review.contains("Route accepted. No extra distance.") and not review.contains("Practise")
+}
+
+test "neither can be called right" {
+  var learner = setting_off_in(fork_town(each("-70 400", "-70 0")))
+  screen = learner.press("north High Street\rright Mill Lane\r")
+  expect screen.contains("Mill Lane doesn't go right from there.")
+  expect learner.recital().slips.keys() == [1]
+}
+
+test "a sign bans a gentle fork like any other turning" {
+  var learner = setting_off_in(fork_town() + "no-turn: a b d")
+  screen = learner.press("north High Street\rleft Mill Lane\r")
+  expect screen.contains("A sign bans that turn into Mill Lane.")
+  expect learner.recital().trip.route == [1]
+}
+
+test "a gentle fork is passed for a plain left turn into the same street" {
+  var learner = setting_off_in(
+    fork_town() + """
+      junction e: 0 600
+      junction f: -200 600
+      street High Street: c e
+      street Mill Lane: e f
+      """
+  )
+  expect learner.press("north High Street\rleft Mill Lane\r").contains("800 m so far")
+  expect learner.recital().trip.route == [1, 2, 4, 5]
 }
