@@ -107,7 +107,7 @@ fn bearing_of(direction: Direction, heading: Int) -> Int {
   }
 }
 
-test "a direction fits a road exactly if it's within 60 degrees" {
+test "a direction fits a lone road within 60 degrees, and left and right anywhere on their side" {
   (heading, direction) = (each(0, 37, 135, 180, 250, 359), each(Direction.all))
   for degrees in -180..180 {
     // The half keeps the road clear of the limit itself.
@@ -121,7 +121,7 @@ test "a direction fits a road exactly if it's within 60 degrees" {
 
     position = Position { at, came_from: from }
     call = Call.turn(Turning { direction, street: "Side Road" })
-    if off_by.abs() < 60.0 {
+    if off_by.abs() < if direction is :left | :right { 90.0 } else { 60.0 } {
       expect way_for(town, position, to, call) == [to]
     } else {
       expect way_for(town, position, to, call) fails Mistake { problem: :other_direction(_), .. }
@@ -129,6 +129,50 @@ test "a direction fits a road exactly if it's within 60 degrees" {
 
     if direction.is_relative {
       expect (direction_of(town, position, to) == direction) == (off_by.abs() < 45.0)
+    }
+
+    // Beside a road that goes exactly that way, it counts only if it's within 60 degrees.
+    plain = town.add_junction(point_towards(F64(bearing_of(direction, heading))))
+    town.add_road("Side Road", at, plain, is_one_way: false)
+    second = Call.turn(Turning { direction, street: "Side Road", nth: 2 })
+    if off_by.abs() < 60.0 {
+      expect way_for(town, position, to, second) == [to]
+    } else {
+      expect way_for(town, position, to, second) fails Mistake { problem: :too_few(_), .. }
+    }
+  }
+}
+
+// The car has driven from a to b, along a street that's as long and awkward as a file allows.
+fn long_fork(c: Str) -> Text {
+  """
+    junction a: 0 0
+    junction b: 4999999 5000000
+    junction c: {c}
+    street Main Road: a b
+    street Side Road: b c
+    landmark Inn: a
+    landmark Pier: c
+    """
+}
+
+test "dead ahead and dead back are on neither side, and any other road is on one" {
+  (c, side) = each(
+    ("9999998 10000000", ""),
+    ("9999997 9999999", "left"),
+    ("9999999 10000000", "right"),
+    ("-4999999 -5000000", ""),
+    ("-1 -1", "left"),
+    ("1 1", "right"),
+  )
+
+  word = each("left", "right")
+  if word == side {
+    expect roads(long_fork(c), "ab", "{word} side") == "c"
+  } else {
+    expect roads(long_fork(c), "ab", "{word} side") fails Mistake {
+      problem: :other_direction(_),
+      ..,
     }
   }
 }
@@ -168,6 +212,63 @@ test "in an invented town, any direction that's true of a turning takes it" (see
       for direction in true_directions(town, route + [to]) {
         expect way_for(town, position, 0, :turn(Turning { direction, street })) == [to]
       }
+    }
+  }
+}
+
+// Returns whether the last turn of a route is within 60 degrees of a right angle.
+fn ends_in_plain_turn(town: Town, route: [JunctionId]) -> Bool {
+  [.., from, at, to] = route.map(id => town.junctions[id].point) else panic("there's no turn")
+  (east, north) = (to.east - at.east, to.north - at.north)
+  (facing_east, facing_north) = (at.east - from.east, at.north - from.north)
+  forward = east * facing_east + north * facing_north
+  sideways = east * facing_north - north * facing_east
+  3 * sideways * sideways >= forward * forward
+}
+
+// Returns each way along her street and into another that a side can mean, legal or not.
+fn ways_meant(
+  town: Town,
+  route: [JunctionId],
+  side: Direction,
+  street: Str,
+) -> List<List<JunctionId>> {
+  ahead = Stretch(town, Position { at: route[1], came_from: route[0] }).positions
+  var ways = List<List<JunctionId>>()
+  for i, position in ahead {
+    for to, road in town.junctions[position.at].roads {
+      way = ahead[1..i + 1].map(later => later.at) + [to]
+      if road.street == street and true_directions(town, (route + way).last_items(3)).has(side) {
+        ways.push(way)
+      }
+    }
+  }
+
+  plain = ways.filter(way => ends_in_plain_turn(town, route + way))
+  if plain.is_empty() { ways } else { plain }
+}
+
+test "left and right take the plain turnings on their side, or else any on that side" (seed: Int) {
+  (town, direction) = (models.tangle(seed), each(Direction.left, Direction.right))
+  for route in models.beginnings(town).filter(route => route.size == 2) {
+    position = Position { at: route[1], came_from: route[0] }
+    for street in town.street_names() {
+      meant = ways_meant(town, route, direction, street)
+      legal = meant.filter(way => models.legal_length(town, route + way) is not none)
+      taken = List.filled_by(legal.size, i => {
+        way_for(town, position, 1, :turn(Turning { direction, street, nth: i + 1 }))
+      })
+
+      expect taken.sorted() == legal.sorted()
+
+      one_too_many = Call.turn(Turning { direction, street, nth: legal.size + 1 })
+      _ = way_for(town, position, 1, one_too_many) catch mistake {
+        expect (mistake.problem is :sign(_, _)) == (legal.size < meant.size)
+        expect (mistake.problem is :other_direction(_) | :street_not_met(_)) == meant.is_empty()
+        continue
+      }
+
+      panic("a turning was taken that the call can't mean")
     }
   }
 }

@@ -281,3 +281,24 @@ test "after any guesses among many vans, the hints lead her home" (seed: Int, gu
   expect recital.trip.route.last() == 1
   expect recital.slips == slips and recital.trip.own_extra_metres == own_extra
 }
+
+test "a van blocks a gentle fork like any other turning" {
+  town = Frozen.of(street_file.parse("""
+    junction a: 0 0
+    junction b: 0 200
+    junction c: 0 400
+    junction d: -70 400
+    street High Street: a b c
+    street Mill Lane: b d
+    street Park Road: c d
+    landmark Station: a
+    landmark Ferry: d
+    """))
+  var recital = Recital { ..Recital(town, town.landmarks[0], town.landmarks[1]), vans_due: [1] }
+  for typed in ["north high", "left mill", "left mill"] {
+    recital.call(calls.parse(typed, StreetIndex(town)))
+  }
+
+  expect recital.exchanges.map(exchange => exchange.tone) == [:accepted, :blocked, :blocked]
+  expect recital.trip.route == [1] and recital.slips.is_empty()
+}
