@@ -1,11 +1,11 @@
 # Notes
 
 ## Open questions
-- **Should a gentle fork be `left`?** A road that leaves at less than 30 degrees can only be called `ahead` or by the compass, and one that doubles back as sharply only `back`. Calling either `left` is refused, and is a slip. Invented towns have no such roads, but a street file may. Instead, `left` could take any road on that side when none fits better.
+None.
 
 ## Rules that must always hold
 1. If my route is connected and obeys the one-way streets and banned turns, it's accepted, however long it is.
-2. I'm never let up a one-way street the wrong way, round a banned turn or through a van.
+2. However I word a turn, I'm never let up a one-way street the wrong way, round a banned turn or through a van.
 3. A van never cuts me off from my destination, wherever I am and wherever I drive next.
 4. The route that's shown as the shortest is legal, and no legal route is shorter.
 5. My extra distance adds up, and I'm not blamed for the part that a van caused.
@@ -17,7 +17,7 @@
 ## Other rules
 - A U-turn at a junction is legal unless it's banned.
 - A call that's refused leaves the car where it was. One that can't be understood, such as a misspelt street, stays to be corrected and doesn't count.
-- A direction fits any road within 60 degrees of it, so a fork can be called either `ahead` or `left`.
+- A direction fits any road within 60 degrees of it, so a fork can be called either `ahead` or `left`. If no turning into the named street fits like that, here or further along her street, legal or not, then `left` and `right` fit any that leaves on that side, however gentle or sharp. Dead ahead and dead back are on neither side. Hints and directions use the nearest word.
 - Where a street forks, the car follows its straightest legal branch, for `stop` and for finding a turning as well as for `ahead`. She has to call the other branch as a turning.
 - A call takes the first turning that fits and is legal. Turnings that a sign forbids aren't counted for `2nd`, but one with a van is.
 - A trip ends as soon as the car gets to the destination, even on the way to a later turning.

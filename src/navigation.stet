@@ -42,6 +42,20 @@ fn deviation(town: Town, position: Position, to: JunctionId, direction: Directio
   (difference - 360.0 * (difference / 360.0).round()).abs()
 }
 
+// Returns left or right, or none if the road to `to` is dead ahead or dead back, or the car hasn't
+// moved. This works in whole metres, since rounding an angle could give a straight road a side.
+fn side_of(town: Town, position: Position, to: JunctionId) -> Direction? {
+  behind = town.junctions[try position.came_from].point
+  (here, next) = (town.junctions[position.at].point, town.junctions[to].point)
+  rightward = (next.east - here.east) * (here.north - behind.north)
+    - (next.north - here.north) * (here.east - behind.east)
+  match rightward.sign() {
+    1 => :right
+    -1 => :left
+    else => none
+  }
+}
+
 // Returns the best word for the road to `to`. It's a compass point if the car hasn't moved.
 pub fn direction_of(town: Town, position: Position, to: JunctionId) -> Direction {
   words = Direction.all.filter(each => each.is_relative == (position.came_from is not none))
@@ -71,15 +85,25 @@ fn Stretch.new(town: Town, start: Position) -> Stretch {
   Stretch { positions: seen.keys(), legal_count }
 }
 
-// Returns the exits that fit a turning, in the order that the car would meet them.
+// Returns the exits that fit a turning, in the order that the car would meet them. If none is
+// within the tolerance, left and right take any on that side, however gentle or sharp.
 fn Stretch.exits(self, town: Town, direction: Direction, street: Str) -> List<Exit> {
+  all = @exits_into(town, direction, street)
+  close = all.filter(exit => {
+    deviation(town, @positions[exit.along], exit.to, direction) <= tolerance_degrees
+  })
+
+  if not close.is_empty() { return close }
+  all.filter(exit => side_of(town, @positions[exit.along], exit.to) == direction)
+}
+
+// Returns every exit into a street. At each junction, the nearest to the direction comes first.
+fn Stretch.exits_into(self, town: Town, direction: Direction, street: Str) -> List<Exit> {
   var exits = List<Exit>()
   for along, position in @positions {
     for to in roads_into(town, position.at, street)
         .sorted_by(to => deviation(town, position, to, direction)) {
-      if deviation(town, position, to, direction) <= tolerance_degrees {
-        exits.push(Exit { along, to })
-      }
+      exits.push(Exit { along, to })
     }
   }
 
