@@ -349,3 +349,12 @@ test "a gentle fork is passed for a plain left turn into the same street" {
   expect learner.press("north High Street\rleft Mill Lane\r").contains("800 m so far")
   expect learner.recital().trip.route == [1, 2, 4, 5]
 }
+
+fn square_town_with_ban() -> Text { square_town("0 250") + "no-turn: a b c" }
+
+test "the map keeps the ban that caught her out, with the weak junction's mark beside it" {
+  var learner = setting_off_in(square_town_with_ban())
+  expect learner.press("east High Street\rleft Mill Lane\r").contains("A sign bans that turn")
+  learner.press(escape)
+  expect learner.press("m").contains("─⊘!")
+}
