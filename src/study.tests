@@ -1,3 +1,5 @@
+import ./area { Cell, Projection }
+import ./invent
 import ./models
 import ./street_file
 
@@ -66,4 +68,86 @@ test "the view never leaves the town, and zooming out shows all of it" (
 
   for _ in moves { study.zoom_out() }
   expect study.area == whole
+}
+
+// Returns what the study map has in each cell, leaving out blanks.
+fn marks(
+  town: Town,
+  study: Study,
+  weak: [JunctionId],
+  columns: Size,
+  rows: Size,
+) -> Map<Cell, Char> {
+  picture = map.draw(town, study.area, study.overlay(town, weak), columns, rows).text()
+  var result = Map<Cell, Char>()
+  for row, line in picture.lines() {
+    for column, char in line.char_list() {
+      if char != ' ' { result[Cell { column, row }] = char }
+    }
+  }
+
+  result
+}
+
+fn cells_round(cell: Cell) -> List<Cell> {
+  List
+    .filled_by(9, i => Cell { column: cell.column + i % 3 - 1, row: cell.row + i / 3 - 1 })
+    .filter(other => other != cell)
+}
+
+fn is_symbol(char: Char?) -> Bool { char is some(mark) and "⊘◆•▲↗►↘▼↙◄↖".contains("{mark}") }
+
+// On a small map, several junctions share a cell.
+test "at any size, each weak junction is marked, and no mark hides a ban" (
+  seed: Int,
+  choices: List<u8>,
+  is_zoomed: Bool,
+) {
+  town = models.tangle(seed)
+  weak = Set.of(choices.map(choice => JunctionId(Int(choice) % town.junctions.size))).keys()
+  var study = Study(town)
+  if is_zoomed { study.zoom_in() }
+  for (columns, rows) in [(1, 1), (3, 2), (5, 5), (9, 6), (20, 9), (80, 19)] {
+    plain = marks(town, study, [], columns, rows)
+    marked = marks(town, study, weak, columns, rows)
+    projection = Projection(study.area, columns, rows)
+    cells = weak
+      .map(at => projection.cell(town.junctions[at].point))
+      .filter(cell => { 0 <= cell.column < columns and 0 <= cell.row < rows })
+
+    for cell, char in plain {
+      if char == '⊘' or (is_symbol(char) and not cells.has(cell)) {
+        expect marked.get(cell) == char
+      }
+    }
+
+    for cell in cells {
+      if plain.get(cell) != '⊘' {
+        expect marked.get(cell) == '!'
+        continue
+      }
+
+      round =
+        cells_round(cell).filter(other => 0 <= other.column < columns and 0 <= other.row < rows)
+      expect round.any(other => marked.get(other) == '!')
+        or round.all(other => is_symbol(plain.get(other)))
+    }
+
+    for cell, char in marked {
+      if char == '!' and not cells.has(cell) {
+        expect cells_round(cell).any(other => cells.has(other) and marked.get(other) == '⊘')
+      }
+    }
+  }
+}
+
+test "at 80 by 24, an invented town has room for a mark beside every ban, and for every name" (
+  seed: Int,
+) {
+  town = invent.town_from(seed)
+  (study, weak) = (Study(town), Set.of(town.banned_turns.map(turn => turn.via)).keys())
+  picture = map.draw(town, study.area, study.overlay(town, weak), 80, 19).text()
+  expect picture.count("⊘") == weak.size and picture.count("!") == weak.size
+  for street in town.street_names() { expect picture.contains(street.cut(' ').0) }
+  for landmark in town.landmarks { expect picture.contains(landmark.name) }
 }
