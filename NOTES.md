@@ -33,6 +33,7 @@ None.
 - In a town with more than eight landmarks, the next trip is chosen among the eight nearest to the weakest junction, and the last trip's two. The first time that those miss every weak junction, the whole town is searched, which takes about 4 s for 1,000 landmarks among 10,000 junctions. From then on, junctions that are on no trip are passed over, and a trip through the weakest of the rest is always among the choices. So a trip can still be repeated when one that wasn't among them would do.
 - Street names that differ only in case, accents, punctuation, invisible characters or a usual abbreviation are the same street.
 - Where a street's name doesn't fit on the map, its last word is left out, unless that would make it another street's name.
+- On the study map, a weak junction's `!` never hides a `⊘`. It goes beside it, on the right if it can, and hides no other symbol. If there are symbols all round, it's left out until she zooms in.
 - A street file needs landmarks at two junctions at least, and a street at every junction. Two junctions can be joined only once, and coordinates are whole metres within 10,000 km of the origin.
 - A town with a trap, such as a one-way street that leads nowhere, is refused, and the message names the place.
 - The exit code is 2 for a bad option or street file, 1 if there's no terminal, and 130 after Ctrl-C.

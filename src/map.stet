@@ -12,12 +12,16 @@ pub const weak_style = Style { color: :magenta, bold: true }
 const van_style = Style { color: :red, bold: true }
 const faint = Style { dim: true }
 
+const ban_symbol = "⊘"
+const weak_symbol = "!"
+
 pub data Leg { from: JunctionId, to: JunctionId }
 
 // A symbol on a junction. Its label may be empty.
 pub data Pin { at: JunctionId, symbol: Text, label: Text = "", style: Style }
 
-// What's drawn over the streets. Where two pins share a junction, the later one's symbol shows.
+// What's drawn over the streets. Where two pins share a junction, the later one's symbol shows,
+// except that a weak junction's never hides a ban's.
 pub data Overlay {
   legs: List<Leg> = [],
   leg_color: Color = :green,
@@ -56,7 +60,7 @@ pub fn draw(town: Town, area: Area, overlay: Overlay, columns: Size, rows: Size)
     for cell in [stroke.from, stroke.to] { sheet.symbol(cell, dot, style) }
   }
 
-  for pin in overlay.pins { sheet.symbol(cells[pin.at], pin.symbol, pin.style) }
+  draw_pins(edit sheet, cells, overlay.pins)
   for van in overlay.vans { draw_van(edit sheet, cells[van.from], cells[van.to]) }
   named = all_strokes.filter(stroke => stroke.is_heavy or not overlay.shows_only_legs)
   draw_labels(edit sheet, town, cells, overlay.pins, named, owners)
@@ -143,6 +147,22 @@ fn draw_arrow(edit sheet: Sheet, stroke: Stroke) {
   sheet.symbol(cell, arrow(across.sign(), down.sign()), stroke.style)
 }
 
+// A weak junction's mark goes beside a ban in its cell. Those come last, so that no pin covers one.
+fn draw_pins(edit sheet: Sheet, cells: [Cell], pins: [Pin]) {
+  bans = Set.of(pins.filter(pin => pin.symbol == ban_symbol).map(pin => cells[pin.at]))
+  var weak_bans = Set<Cell>()
+  for pin in pins {
+    cell = cells[pin.at]
+    if pin.symbol == weak_symbol and bans.has(cell) {
+      weak_bans.add(cell)
+    } else {
+      sheet.symbol(cell, pin.symbol, pin.style)
+    }
+  }
+
+  for cell in weak_bans { sheet.symbol_beside(cell, weak_symbol, weak_style) }
+}
+
 fn draw_van(edit sheet: Sheet, from: Cell, to: Cell) {
   middle = Cell { column: (from.column + to.column) / 2, row: (from.row + to.row) / 2 }
   sheet.symbol(middle, "■", van_style)
@@ -224,7 +244,7 @@ pub fn signs_and_landmarks(town: Town) -> List<Pin> {
     symbol: "◆",
     label: landmark.name,
     style: landmark_style,
-  }) + town.banned_turns.map(turn => Pin { at: turn.via, symbol: "⊘", style: ban_style })
+  }) + town.banned_turns.map(turn => Pin { at: turn.via, symbol: ban_symbol, style: ban_style })
 }
 
-pub fn weak_pin(at: JunctionId) -> Pin { Pin { at, symbol: "!", style: weak_style } }
+pub fn weak_pin(at: JunctionId) -> Pin { Pin { at, symbol: weak_symbol, style: weak_style } }

@@ -33,6 +33,19 @@ pub fn Sheet.symbol(edit self, cell: Cell, text: Str, style: Style) {
   @put(cell, text, style, :symbol)
 }
 
+// Puts a symbol next to a cell that's on the sheet, in the same row if it can. It may cover a line,
+// but it's left out if the cell has other symbols all round it.
+pub fn Sheet.symbol_beside(edit self, cell: Cell, text: Str, style: Style) {
+  if not @shows(cell) { return }
+  for (across, down) in [(1, 0), (-1, 0), (1, -1), (-1, -1), (1, 1), (-1, 1), (0, -1), (0, 1)] {
+    place = Cell { column: cell.column + across, row: cell.row + down }
+    if @index(place) is some(index) and @contents[index] is :empty | :line(_, _) {
+      @symbol(place, text, style)
+      return
+    }
+  }
+}
+
 // Returns the part of the range between `a` and `b` that's within `0..size`.
 fn visible_range(a: Int, b: Int, size: Int) -> (Int, Int) {
   (max(min(a, b), 0), min(max(a, b) + 1, size))
