@@ -1,5 +1,7 @@
 // A Session runs the view with no terminal.
 import extra/term_ui as ui
+import extra/tui { Color, Frame }
+import ./invent
 import ./recital { Recital }
 import ./street_file
 
@@ -15,11 +17,13 @@ type Learner { app: App, session: ui.Session = ui.Session.new((80, 24)) }
 
 fn in_saltmarket() -> Learner { Learner { app: App(street_file.parse(saltmarket), 1) } }
 
-// Types the keys, and returns the text on the screen.
-fn Learner.press(edit self, keys: Str) -> ignorable Text {
+fn Learner.frame_after(edit self, keys: Str) -> Frame {
   @session.send_keys(keys)
-  @session.render((edit provider) => with ui.View = edit provider { show(edit @app) }).text()
+  @session.render((edit provider) => with ui.View = edit provider { show(edit @app) })
 }
+
+// Types the keys, and returns the text on the screen.
+fn Learner.press(edit self, keys: Str) -> ignorable Text { @frame_after(keys).text() }
 
 test "the program opens on the map" {
   var learner = in_saltmarket()
@@ -357,4 +361,50 @@ test "the map keeps the ban that caught her out, with the weak junction's mark b
   expect learner.press("east High Street\rleft Mill Lane\r").contains("A sign bans that turn")
   learner.press(escape)
   expect learner.press("m").contains("─⊘!")
+}
+
+// Returns each colour that any of these texts has on the screen, in the order of first use.
+fn colors_of(frame: Frame, texts: [Str]) -> List<Color> {
+  var colors = List<Color>()
+  for row in frame.runs() {
+    for run in row {
+      if texts.any(text => run.text.contains(text)) { colors.push_unique(run.style.color) }
+    }
+  }
+
+  colors
+}
+
+const heavy_marks: [Str; 3] = ["━", "┃", "●"]
+
+test "a banned turn is drawn in red, and a landmark's ways out in green" {
+  var learner = Learner { app: App(street_file.parse(square_town_with_ban()), 1) }
+  ban = learner.frame_after("b")
+  for mark in ["━", "━►", "┃", "▲", "High St━", "Mill Ln"] {
+    expect colors_of(ban, [mark]) == [:red]
+  }
+
+  ways_out = learner.frame_after("l")
+  expect ways_out.text().contains("Station is at")
+  for mark in ["━", "━►", "┃", "▲", "High St━"] { expect colors_of(ways_out, [mark]) == [:green] }
+}
+
+test "every ban that she steps through is red, and every road that she may drive is green" {
+  var learner = Learner { app: App(each(street_file.parse(saltmarket), invent.town_from(8)), 1) }
+  learner.press("\r")
+  learner.press(escape)
+  learner.press("m")
+  for key in "s s s l l l b b b w B L".words() {
+    color: Color = if key is "b" | "B" { :red } else { :green }
+    expect colors_of(learner.frame_after(key), heavy_marks) == [color]
+  }
+}
+
+test "a mark on the map has the colour that the legend gives it, beside a ban too" {
+  var learner = setting_off_in(square_town_with_ban())
+  learner.press("east High Street\rleft Mill Lane\r")
+  learner.press(escape)
+  frame = learner.frame_after("m")
+  expect colors_of(frame, ["⊘"]) == [:red] and colors_of(frame, ["!"]) == [:magenta]
+  expect colors_of(frame, ["◆"]) == [:yellow]
 }
