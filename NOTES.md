@@ -1,7 +1,7 @@
 # Notes
 
 ## Open questions
-None.
+- Should a street file with no `town:` line be allowed a logbook? Every such file is "Unnamed town", so for now they're all one town, and one's logbook opens with another.
 
 ## Rules that must always hold
 1. If my route is connected and obeys the one-way streets and banned turns, it's accepted, however long it is.
@@ -13,6 +13,9 @@ None.
 7. If I have weak junctions, the next trip takes me through one, as long as the shortest route that's shown for some trip does.
 8. A faultless trip with no van always counts towards the weak junctions that it was set for.
 9. Every metre of my extra distance is reported, whether or not it's a slip.
+10. With a logbook, quitting and starting again changes nothing: my weak junctions and progress are what they'd be if I had never stopped.
+11. Once I've seen a trip's review with no "Not saved", that trip is in my logbook exactly once, however the program ends.
+12. A file that's refused is never changed.
 
 ## Other rules
 - A U-turn at a junction is legal unless it's banned.
@@ -27,8 +30,14 @@ None.
 - The shortest route is the one for a town with no vans. If several are equally short, the same one is always shown. A van's share of the extra distance is how much it lengthened the best way on from where she met it.
 - A junction becomes weak if she's refused there, or if it's where what a call has added to her own extra distance first passes 20 m. Each call is judged alone. Setting off without a compass point doesn't count. A hint, giving up, or naming a street that isn't ahead counts against the next turn on the best way.
 - A trip with a slip at a junction takes two clean passes to mend, and a junction gets one pass a trip at most. She passes each junction that she drives on from. If she arrives with no slip and meets no van, she also passes each one that the shown shortest route drives on from, whether she went through it or not.
-- A weak junction that's on no trip's shown route stays marked until she passes it cleanly, and never holds back the others.
-- Weak junctions are forgotten when the program ends. The owner wants them to outlast a session, in a later ticket.
+- A weak junction that's on no trip's shown route stays marked until she passes it cleanly or clears it, and never holds back the others.
+- A trip is saved before its review shows, and a cleared mark at once. A trip that's cut short before its review leaves no trace, even if the car had arrived. Chance isn't saved, so vans, and the choice among equally good trips, differ from run to run.
+- "Not saved:" stays on every screen until a save works. The save is tried once more as the program ends, and if that fails too, it says so on standard error. The exit code doesn't change.
+- A logbook that can be read but not written opens, and its saves fail. They also fail while it's missing, or holds anything that this run didn't read or write.
+- Town names have to match exactly, apart from spacing. A street file is never the same town as an invented one.
+- A junction is known by its name in the street file. One that has gone is neither shown nor practised, and has its mark again if it comes back. A past trip keeps its names and distances, and counts as one of today's trips if the junctions at both its ends have landmarks, whatever those are called.
+- Any change to a logbook by hand counts as damage. What a crash leaves of an unfinished save doesn't, and the next save removes it.
+- After `x`, no junction is chosen, so a second `x` clears nothing.
 - A trip isn't set twice running, unless it's the only one through a weak junction. Trips between the same two junctions, in the same direction, are the same trip, whichever landmarks name them.
 - In a town with more than eight landmarks, the next trip is chosen among the eight nearest to the weakest junction, and the last trip's two. The first time that those miss every weak junction, the whole town is searched, which takes about 4 s for 1,000 landmarks among 10,000 junctions. From then on, junctions that are on no trip are passed over, and a trip through the weakest of the rest is always among the choices. So a trip can still be repeated when one that wasn't among them would do.
 - Street names that differ only in case, accents, punctuation, invisible characters or a usual abbreviation are the same street.
@@ -36,4 +45,4 @@ None.
 - On the study map, a weak junction's `!` never hides a `⊘`. It goes beside it, on the right if it can, and hides no other symbol. If there are symbols all round, it's left out until she zooms in.
 - A street file needs landmarks at two junctions at least, and a street at every junction. Two junctions can be joined only once, and coordinates are whole metres within 10,000 km of the origin.
 - A town with a trap, such as a one-way street that leads nowhere, is refused, and the message names the place.
-- The exit code is 2 for a bad option or street file, 1 if there's no terminal, and 130 after Ctrl-C.
+- The exit code is 2 for a bad option, street file or logbook, 1 if there's no terminal, and 130 after Ctrl-C.
