@@ -3,6 +3,7 @@ import random { Rng }
 import ./calls { StreetIndex }
 import ./coach { Coach }
 import ./guide
+import ./logbook { Logbook, PastTrip }
 import ./recital { Recital }
 import ./review { Review }
 import ./study { Study }
@@ -16,6 +17,7 @@ pub type App {
   pub readonly streets: Frozen<StreetIndex>,
   pub readonly screen: Screen = :studying,
   pub readonly coach: Coach = Coach(),
+  pub readonly logbook: Frozen<Logbook> = Frozen.of(Logbook {}),
   pub readonly trip_count: Int = 0,
   pub study: Study,
   // What the learner has typed of her next call.
@@ -74,6 +76,8 @@ pub fn App.end_trip(edit self) {
   if edit @screen is :reciting(recital) {
     if not recital.is_over() { recital.give_up() }
     @coach.record(recital.junctions_passed(), recital.slips)
+    trip = PastTrip(recital)
+    @logbook.edit_value(book => book.trips.push(trip))
     @screen = :reviewing(Frozen.of(Review(recital)))
   }
 }

@@ -148,3 +148,27 @@ test "over a whole session, weak junctions come and go, and shape each trip" (
     expect next.any(at => owed[at] > 0) == on_some_trip.any(at => owed[at] > 0)
   }
 }
+
+test "a trip is logged as it ends, with its landmarks and her own extra distance" {
+  var app = setting_off()
+  for typed in ["east abbey", "right kiln", "right rope"] { app.say(typed) }
+  expect app.logbook.trips.is_empty()
+  app.end_trip()
+  [trip] = app.logbook.trips else panic("there isn't one trip")
+  expect (trip.from.landmark, trip.to.landmark) == ("Station", "Ferry")
+  expect (trip.shortest_metres, trip.own_extra_metres, trip.slip_count) == (960, 469, 1)
+  expect trip.has_arrived and not trip.is_faultless()
+}
+
+test "a van's detour isn't logged as hers, and doesn't spoil a faultless trip" {
+  var app = App(street_file.parse(saltmarket), 1), forced_metres = 0
+  for _ in 0..20 {
+    app.start_trip()
+    app.take_the_best_way()
+    forced_metres += app.recital().trip.van_extra_metres
+    app.end_trip()
+  }
+
+  expect forced_metres > 0 and app.logbook.trips.size == 20
+  expect app.logbook.trips.all(trip => trip.is_faultless() and trip.own_extra_metres == 0)
+}

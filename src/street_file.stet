@@ -57,7 +57,7 @@ fn Reader.read_junction(edit self, name: Str, values: [Str]) {
   if @junctions.has(name) { fail @invalid("there's already a junction {name}") }
 
   point = Point { east: @coordinate(east), north: @coordinate(north) }
-  @junctions[name] = @town.add_junction(point)
+  @junctions[name] = @town.add_junction(point, name)
 }
 
 fn Reader.coordinate(self, word: Str) -> Coordinate {

@@ -15,8 +15,8 @@ pub data Point { east: Coordinate, north: Coordinate }
 // and if it's one-way, then one of them has it as no entry.
 pub data Road { street: Text, metres: RoadLength, is_no_entry: Bool }
 
-// `roads` is keyed by the junction at each road's far end.
-pub data Junction { point: Point, roads: Map<JunctionId, Road> = Map() }
+// `roads` is keyed by the junction at each road's far end. Only a street file gives a `name`.
+pub data Junction { point: Point, name: Text? = none, roads: Map<JunctionId, Road> = Map() }
 
 pub data Landmark { name: Text, at: JunctionId }
 pub data Turn { from: JunctionId, via: JunctionId, to: JunctionId }
@@ -41,10 +41,14 @@ pub fn Point.metres_to(self, other: Point) -> Int {
   (east * east + north * north).isqrt()
 }
 
-pub fn Town.add_junction(edit self, point: Point) -> JunctionId {
-  @junctions.push(Junction { point })
+pub fn Town.add_junction(edit self, point: Point, take name: Text? = none) -> JunctionId {
+  @junctions.push(Junction { point, name })
   @junctions.size - 1
 }
+
+// A junction keeps this name when its street file is corrected, though its id may change. An
+// invented town never changes, so its ids will do.
+pub fn Town.junction_name(self, at: JunctionId) -> Text { @junctions[at].name else "{at}" }
 
 // Joins two junctions, which have to be at different points. One-way traffic runs from `from`.
 pub fn Town.add_road(edit self, street: Str, from: JunctionId, to: JunctionId, is_one_way: Bool) {
