@@ -4,12 +4,18 @@ import ./calls { StreetIndex }
 import ./coach { Coach }
 import ./guide
 import ./logbook { Logbook, PastTrip }
+import ./progress { Progress }
 import ./recital { Recital }
 import ./review { Review }
 import ./study { Study }
 import ./town { JunctionId, Town }
 
-pub type Screen = studying | reciting(Recital) | reviewing(Frozen<Review>)
+pub type Screen =
+  | studying
+  | reciting(Recital)
+  | reviewing(Frozen<Review>)
+  // She goes back to this review, or else to the map.
+  | progress(Progress, Frozen<Review>?)
 
 // The state is copied at every key, so whatever grows with the town is Frozen.
 pub type App {
@@ -87,4 +93,19 @@ pub fn App.return_to_map(edit self) {
     @screen = :studying
     @study.clear_selection()
   }
+}
+
+pub fn App.show_progress(edit self) {
+  review: Frozen<Review>? = match @screen {
+    :studying => none
+    :reviewing(shown) => shown
+    :reciting(_) | :progress(_, _) => return
+  }
+
+  @screen = :progress(Progress(@town, @logbook.trips), review)
+}
+
+pub fn App.leave_progress(edit self) {
+  :progress(_, review) = @screen else return
+  @screen = if review is some(shown) { :reviewing(shown) } else { :studying }
 }

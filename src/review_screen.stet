@@ -29,8 +29,15 @@ pub fn show(edit app: App, review: Review) {
     for place in review.slips { ui.text("! Practise {place}.", style: map.weak_style) }
   }))
 
-  widgets.key_bar([("Enter", "next trip"), ("m", "map"), ("↑↓", "scroll"), ("q", "quit")])
+  widgets.key_bar([
+    ("Enter", "next trip"),
+    ("m", "map"),
+    ("p", "progress"),
+    ("↑↓", "scroll"),
+    ("q", "quit"),
+  ])
   if ui.is_pressed(:enter) { app.start_trip() }
   if ui.is_pressed(:char('m')) { app.return_to_map() }
+  if ui.is_pressed(:char('p')) { app.show_progress() }
   if ui.is_pressed(:char('q')) { ui.quit() }
 }

@@ -16,11 +16,12 @@ pub fn show(edit app: App) {
 
   widgets.key_bar([
     ("Enter", "drive"),
-    ("s", "streets"),
-    ("l", "landmarks"),
-    ("b", "bans"),
+    ("s", "street"),
+    ("l", "landmark"),
+    ("b", "ban"),
     ("w", "weak"),
     ("+-←→", "view"),
+    ("p", "progress"),
     ("q", "quit"),
   ])
   handle_keys(edit app)
@@ -62,5 +63,6 @@ fn handle_keys(edit app: App) {
   if ui.is_pressed(:up) { app.study.pan(0.0, 1.0) }
   if ui.is_pressed(:down) { app.study.pan(0.0, -1.0) }
   if ui.is_pressed(:enter) { app.start_trip() }
+  if ui.is_pressed(:char('p')) { app.show_progress() }
   if ui.is_pressed(:char('q')) { ui.quit() }
 }

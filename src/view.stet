@@ -1,6 +1,7 @@
 // Chooses the screen to show.
 import ./app { App }
 import ./map
+import ./progress_screen
 import ./recital_screen
 import ./review_screen
 import ./study_screen
@@ -14,5 +15,6 @@ pub fn show(edit app: App) {
     :studying => study_screen.show(edit app)
     :reciting(recital) => recital_screen.show(edit app, recital)
     :reviewing(review) => review_screen.show(edit app, review)
+    :progress(progress, _) => progress_screen.show(edit app, progress)
   }
 }

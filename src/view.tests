@@ -111,6 +111,7 @@ test "whatever is typed, the map is hidden until the trip ends" (choices: Typing
     "b\r",
     "?",
     "m",
+    "p",
     "s",
     "q",
     "+",
@@ -198,7 +199,7 @@ test "a van is met, driven round and drawn" {
 test "every screen can be drawn on a terminal of any size" (columns: u8, rows: u8) {
   var learner = in_saltmarket()
   learner.session.resize((Int(columns), Int(rows)))
-  for keys in ["s+", "\r", "e abbey\r?", escape] { learner.press(keys) }
+  for keys in ["s+", "\r", "e abbey\r?", escape, "p", escape] { learner.press(keys) }
   expect learner.app.screen is :reviewing(_)
 }
 
@@ -407,4 +408,59 @@ test "a mark on the map has the colour that the legend gives it, beside a ban to
   frame = learner.frame_after("m")
   expect colors_of(frame, ["⊘"]) == [:red] and colors_of(frame, ["!"]) == [:magenta]
   expect colors_of(frame, ["◆"]) == [:yellow]
+}
+
+// Returns each line with single spaces, and no scroll bar.
+fn plain_lines(screen: Str) -> List<Text> {
+  screen.lines().map(line => line.words().filter(word => word is not "┃" | "│").join(" "))
+}
+
+test "the map and the review name every key, within 80 columns" {
+  var learner = in_saltmarket()
+  expect plain_lines(learner.press("")).last()
+    == "Enter drive s street l landmark b ban w weak +-←→ view p progress q quit"
+  expect plain_lines(learner.press("\r" + escape)).last()
+    == "Enter next trip m map p progress ↑↓ scroll q quit"
+}
+
+test "Esc goes back from her progress to the screen that she came from, as it was" {
+  var learner = in_saltmarket()
+  before = learner.press(each("ss+", "\r" + escape))
+  expect learner.press("p").contains("Esc back")
+  expect learner.press(escape) == before
+}
+
+test "before any trip, her progress is noughts and dashes" {
+  var learner = Learner { app: App(street_file.parse(square_town()), 1) }
+  expect plain_lines(learner.press("p"))[2..6] == [
+    "0 trips, 0 arrived, 0 faultless",
+    "Knows 0 of 2 trips",
+    "Extra distance, last ten arrivals: -",
+    "Extra distance, the ten before: -",
+  ]
+}
+
+test "her progress lists her trips, newest first" {
+  var learner = setting_off_in(square_town("0 250"))
+  learner.press("n kiln\rr park\r\r\re high\rl mill\r\r\r" + escape)
+  expect plain_lines(learner.press("p"))[2..10] == [
+    "3 trips, 2 arrived, 1 faultless",
+    "Knows 0 of 2 trips",
+    "Extra distance, last ten arrivals: 7%",
+    "Extra distance, the ten before: -",
+    "",
+    "Trip 3 Station → Ferry gave up 0 m extra 1 slip",
+    "Trip 2 Station → Ferry arrived 0 m extra no slips",
+    "Trip 1 Station → Ferry arrived 56 m extra 1 slip",
+  ]
+}
+
+test "a long list of trips scrolls, and long names are shown whole" {
+  name = "The Old Corn Exchange and Assembly Rooms"
+  var learner = Learner { app: App(street_file.parse(square_town().replace("Station", name)), 4) }
+  for _ in 0..30 { learner.press("\r" + escape) }
+  screen = learner.press("p")
+  expect screen.contains("Trip 30 ") and not screen.contains("Trip 1 ")
+  expect screen.contains("Rooms") and screen.contains("Ferry") and not screen.contains("…")
+  expect learner.press(down.repeat(60)).contains("Trip 1 ")
 }

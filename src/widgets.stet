@@ -16,8 +16,9 @@ pub fn title_bar(left: Str, right: Str) {
 pub fn key_bar(keys: [(Str, Str)]) {
   var runs = List<Run>()
   for (key, action) in keys {
-    runs.push(Run { text: " {key}", style: Style { bold: true } })
-    runs.push(Run { text: " {action} ", style: Style { dim: true } })
+    gap = if runs.is_empty() { " " } else { "  " }
+    runs.push(Run { text: "{gap}{key}", style: Style { bold: true } })
+    runs.push(Run { text: " {action}", style: Style { dim: true } })
   }
 
   ui.styled_text(runs, wraps: false)
