@@ -95,6 +95,12 @@ pub fn App.return_to_map(edit self) {
   }
 }
 
+pub fn App.clear_mark(edit self) {
+  at = @study.chosen_weak_junction() else return
+  @coach.clear(at)
+  @study.report_cleared(@town, at)
+}
+
 pub fn App.show_progress(edit self) {
   review: Frozen<Review>? = match @screen {
     :studying => none

@@ -81,6 +81,14 @@ pub fn Coach.record(edit self, passed: Set<JunctionId>, slips: Set<JunctionId>) 
   }
 }
 
+pub fn Coach.clear(edit self, at: JunctionId) {
+  claim every other: JunctionId {
+    @passes_owed(other) == if other == at { 0 } else { (old self).passes_owed(other) }
+  }
+
+  _ = @weakness.swap_remove(at)
+}
+
 pub fn Coach.weakest_first(self) -> List<JunctionId> {
   @weakness.keys().sorted_by(at => (-@weakness[at], at))
 }

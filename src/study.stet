@@ -55,6 +55,16 @@ fn Study.centre_on(edit self, point: Point) {
 
 pub fn Study.clear_selection(edit self) { (@selection, @caption) = (none, "") }
 
+pub fn Study.chosen_weak_junction(self) -> JunctionId? {
+  selection = try @selection
+  if selection.topic is :weak_junction { selection.lesson.at } else { none }
+}
+
+// The next weak junction isn't chosen for her, since a second press would then clear that too.
+pub fn Study.report_cleared(edit self, town: Town, at: JunctionId) {
+  (@selection, @caption) = (none, "You've cleared the mark at {wording.junction(town, at)}.")
+}
+
 // Selects the topic's next item, or with a `step` of -1, its previous one.
 pub fn Study.step(edit self, town: Town, weak: [JunctionId], topic: Topic, step: Int) {
   count = match topic {

@@ -14,16 +14,16 @@ pub fn show(edit app: App) {
     ui.text(app.study.caption, style: Style { bold: true })
   })
 
-  widgets.key_bar([
-    ("Enter", "drive"),
-    ("s", "street"),
-    ("l", "landmark"),
-    ("b", "ban"),
-    ("w", "weak"),
-    ("+-←→", "view"),
-    ("p", "progress"),
-    ("q", "quit"),
-  ])
+  // There isn't room for every key, so x takes the place of the other topics while it has a use.
+  topics: List<(Str, Str)> = if app.study.chosen_weak_junction() is none {
+    [("s", "street"), ("l", "landmark"), ("b", "ban"), ("w", "weak")]
+  } else {
+    [("w", "next weak"), ("x", "clear its mark")]
+  }
+
+  widgets.key_bar(
+    [("Enter", "drive")] + topics + [("+-←→", "view"), ("p", "progress"), ("q", "quit")]
+  )
   handle_keys(edit app)
 }
 
@@ -63,6 +63,7 @@ fn handle_keys(edit app: App) {
   if ui.is_pressed(:up) { app.study.pan(0.0, 1.0) }
   if ui.is_pressed(:down) { app.study.pan(0.0, -1.0) }
   if ui.is_pressed(:enter) { app.start_trip() }
+  if ui.is_pressed(:char('x')) { app.clear_mark() }
   if ui.is_pressed(:char('p')) { app.show_progress() }
   if ui.is_pressed(:char('q')) { ui.quit() }
 }

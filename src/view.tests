@@ -464,3 +464,24 @@ test "a long list of trips scrolls, and long names are shown whole" {
   expect screen.contains("Rooms") and screen.contains("Ferry") and not screen.contains("…")
   expect learner.press(down.repeat(60)).contains("Trip 1 ")
 }
+
+test "x does nothing unless a weak junction is chosen on the map" {
+  var learner = after_a_slip_in_the_square()
+  before = learner.press(each("", "m", "ml", "mws", "mwp"))
+  expect learner.press("x") == before and learner.app.coach.weakest_first() == [1]
+}
+
+test "x clears the chosen mark and no other, and changes no past trip" {
+  var learner = setting_off_in(square_town())
+  learner.press("?east High Street\rright Mill Lane\rleft Mill Lane\r\r")
+  progress = learner.press("mp")
+  learner.press(escape)
+  expect learner.app.coach.weakest_first() == [0, 1]
+  expect plain_lines(learner.press("ww")).last()
+    == "Enter drive w next weak x clear its mark +-←→ view p progress q quit"
+
+  screen = learner.press("xx")
+  expect screen.contains("You've cleared the mark at the corner of High Street and Mill Lane.")
+  expect learner.app.coach.weakest_first() == [0]
+  expect learner.press("p") == progress
+}
