@@ -3,7 +3,7 @@ import random { Rng }
 import ./calls { StreetIndex }
 import ./coach { Coach }
 import ./guide
-import ./logbook { Logbook, PastTrip }
+import ./logbook { Entry, Logbook, PastTrip }
 import ./progress { Progress }
 import ./recital { Recital }
 import ./review { Review }
@@ -15,25 +15,28 @@ pub type Screen =
   | reciting(Recital)
   | reviewing(Frozen<Review>)
   // She goes back to this review, or else to the map.
-  | progress(Progress, Frozen<Review>?)
+  | progress(Frozen<Progress>, Frozen<Review>?)
 
-// The state is copied at every key, so whatever grows with the town is Frozen.
+// The state is copied at every key, so whatever grows with the town or the logbook is Frozen.
 pub type App {
   pub readonly town: Frozen<Town>,
   pub readonly streets: Frozen<StreetIndex>,
   pub readonly screen: Screen = :studying,
-  pub readonly coach: Coach = Coach(),
-  pub readonly logbook: Frozen<Logbook> = Frozen.of(Logbook {}),
-  pub readonly trip_count: Int = 0,
+  pub readonly coach: Coach,
+  pub readonly logbook: Frozen<Logbook>,
+  pub readonly trip_count: Int,
   pub study: Study,
   // What the learner has typed of her next call.
   pub draft: Text = "",
   rng: Rng,
 }
 
-// The seed chooses the trips and the vans.
-pub fn App.new(take town: Town, seed: Int) -> App {
+// The seed chooses the trips and the vans. She goes on from where the logbook ends.
+pub fn App.new(take town: Town, seed: Int, take logbook: Logbook = Logbook {}) -> App {
   App {
+    coach: logbook.coach(town),
+    trip_count: logbook.entries.count(entry => entry.trip is not none),
+    logbook: Frozen.of(logbook),
     study: Study(town),
     streets: Frozen.of(StreetIndex(town)),
     town: Frozen.of(town),
@@ -81,9 +84,10 @@ pub fn App.end_trip(edit self) {
 
   if edit @screen is :reciting(recital) {
     if not recital.is_over() { recital.give_up() }
+    before = copy @coach
     @coach.record(recital.junctions_passed(), recital.slips)
-    trip = PastTrip(recital)
-    @logbook.edit_value(book => book.trips.push(trip))
+    entry = Entry(@town, PastTrip(recital), before, @coach)
+    @logbook.edit_value(book => book.entries.push(entry))
     @screen = :reviewing(Frozen.of(Review(recital)))
   }
 }
@@ -97,7 +101,10 @@ pub fn App.return_to_map(edit self) {
 
 pub fn App.clear_mark(edit self) {
   at = @study.chosen_weak_junction() else return
+  before = copy @coach
   @coach.clear(at)
+  entry = Entry(@town, none, before, @coach)
+  @logbook.edit_value(book => book.entries.push(entry))
   @study.report_cleared(@town, at)
 }
 
@@ -108,7 +115,7 @@ pub fn App.show_progress(edit self) {
     :reciting(_) | :progress(_, _) => return
   }
 
-  @screen = :progress(Progress(@town, @logbook.trips), review)
+  @screen = :progress(Frozen.of(Progress(@town, @logbook.trips())), review)
 }
 
 pub fn App.leave_progress(edit self) {

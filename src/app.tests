@@ -152,9 +152,9 @@ test "over a whole session, weak junctions come and go, and shape each trip" (
 test "a trip is logged as it ends, with its landmarks and her own extra distance" {
   var app = setting_off()
   for typed in ["east abbey", "right kiln", "right rope"] { app.say(typed) }
-  expect app.logbook.trips.is_empty()
+  expect app.logbook.trips().is_empty()
   app.end_trip()
-  [trip] = app.logbook.trips else panic("there isn't one trip")
+  [trip] = app.logbook.trips() else panic("there isn't one trip")
   expect (trip.from.landmark, trip.to.landmark) == ("Station", "Ferry")
   expect (trip.shortest_metres, trip.own_extra_metres, trip.slip_count) == (960, 469, 1)
   expect trip.has_arrived and not trip.is_faultless()
@@ -169,6 +169,93 @@ test "a van's detour isn't logged as hers, and doesn't spoil a faultless trip" {
     app.end_trip()
   }
 
-  expect forced_metres > 0 and app.logbook.trips.size == 20
-  expect app.logbook.trips.all(trip => trip.is_faultless() and trip.own_extra_metres == 0)
+  expect forced_metres > 0 and app.logbook.trips().size == 20
+  expect app.logbook.trips().all(trip => trip.is_faultless() and trip.own_extra_metres == 0)
+}
+
+fn App.restarted_in(self, town: Town, seed: Int = 1) -> App { App(town, seed, @logbook.value) }
+
+fn App.marks(self) -> Map<Text, Int> {
+  Map.of_pairs(@coach.weakness.map((at, owed) => (@town.junction_name(at), Int(owed))))
+}
+
+// Drives a trip with these moves, and then finishes it or gives up. She may then clear a mark.
+data Outing { moves: drivers.Moves, needs_hint: Bool, finishes: Bool, clears: Bool, restarts: Bool }
+type Outings = List<Outing> where it.size <= 8
+
+fn App.go_out(edit self, outing: Outing) {
+  @start_trip()
+  for move in outing.moves.first_items(3) {
+    if not @recital().is_over() { @say(drivers.call_for(@recital(), move).text()) }
+  }
+
+  if outing.needs_hint { @ask_for_hint() }
+  if outing.finishes { @take_the_best_way() }
+  @end_trip()
+  @return_to_map()
+  if outing.clears {
+    @study.step(@town, @coach.weakest_first(), :weak_junction, 1)
+    @clear_mark()
+  }
+}
+
+test "starting again, however often, changes neither her marks, her progress nor her next trip" (
+  seed: Int,
+  is_invented: Bool,
+  outings: Outings,
+) {
+  town = if is_invented { invent.town_from(seed) } else { street_file.parse(saltmarket) }
+  var steady = App(town, seed), restarted = App(town, seed)
+  for outing in outings {
+    steady.go_out(outing)
+    restarted.go_out(outing)
+    if outing.restarts {
+      restarted = App { ..restarted.restarted_in(town), rng: steady.rng }
+    }
+
+    expect restarted.coach.weakness == steady.coach.weakness
+    expect restarted.trip_count == steady.trip_count
+    expect restarted.logbook.trips() == steady.logbook.trips()
+  }
+}
+
+test "her marks stay with their junctions, however the file's lines are reordered" (
+  seed: Int,
+  outings: Outings,
+) {
+  var app = App(street_file.parse(saltmarket), seed), rng = random.new(seed)
+  for outing in outings { app.go_out(outing) }
+  var junctions = saltmarket.lines().filter(line => line.starts_with("junction"))
+  rng.shuffle(edit junctions)
+  others = saltmarket.lines().filter(line => not line.starts_with("junction"))
+  expect app.restarted_in(street_file.parse((junctions + others).join("\n"))).marks() == app.marks()
+}
+
+fn two_stops(landmarks: Str) -> Town {
+  street_file.parse(
+    "junction a: 0 0\njunction b: 99 0\njunction c: 0 99\nstreet Ring: a b c a\n{landmarks}"
+  )
+}
+
+test "her last trip isn't set again, even if its landmarks have been renamed" (seed: Int) {
+  var app = App(two_stops("landmark Inn: a\nlandmark Pier: b"), seed)
+  app.start_trip()
+  last = app.recital()
+  app.end_trip()
+  app.study.step(app.town, app.coach.weakest_first(), :weak_junction, 1)
+  app.clear_mark()
+
+  var later = app.restarted_in(two_stops("landmark Quay: b\nlandmark Hotel: a"), seed)
+  later.start_trip()
+  expect later.recital().from.at == last.to.at
+}
+
+test "she can go on when a landmark of her last trip has moved" (seed: Int) {
+  var app = App(two_stops("landmark Inn: a\nlandmark Pier: b"), seed)
+  app.start_trip()
+  app.end_trip()
+
+  var later = app.restarted_in(two_stops("landmark Inn: a\nlandmark Pier: c"), seed)
+  later.start_trip()
+  expect later.trip_count == 2 and later.recital().from.at + later.recital().to.at == 2
 }

@@ -5,7 +5,7 @@ import ./moves
 import ./town { JunctionId, Landmark, Position, Town }
 
 // How many more times she has to get through a junction cleanly before it's no longer weak.
-type Weakness = Int where it >= 1
+pub type Weakness = Int where it >= 1
 
 pub data Fare { from: Landmark, to: Landmark }
 
@@ -28,7 +28,12 @@ const shortlist_size = 8
 // A trip with fewer roads than this is set only if there's no better one.
 const worthwhile_roads = 4
 
-pub fn Coach.new() -> Coach { Coach {} }
+pub fn Coach.new(
+  take weakness: Map<JunctionId, Weakness> = Map(),
+  take last_fare: Fare? = none,
+) -> Coach {
+  Coach { weakness, last_fare }
+}
 
 pub spec fn Coach.passes_owed(self, at: JunctionId) -> Int { @weakness.get(at) else 0 }
 

@@ -3,7 +3,8 @@ import ./logbook { PastTrip }
 import ./town { Town }
 
 pub data Progress {
-  driven: Size,
+  // The oldest comes first.
+  trips: List<PastTrip>,
   arrived: Size,
   faultless: Size,
   known: Size,
@@ -15,20 +16,19 @@ pub data Progress {
 
 const arrivals_compared = 10
 
-// The oldest trip comes first.
-pub fn Progress.new(town: Town, trips: [PastTrip]) -> Progress {
+pub fn Progress.new(town: Town, take trips: List<PastTrip>) -> Progress {
   ends = Set.of(town.landmarks.map(landmark => town.junction_name(landmark.at)))
   arrivals = trips.filter(trip => trip.has_arrived)
   recent = arrivals.last_items(arrivals_compared)
   earlier = arrivals[..arrivals.size - recent.size].last_items(arrivals_compared)
   Progress {
-    driven: trips.size,
     arrived: arrivals.size,
     faultless: trips.count(trip => trip.is_faultless()),
     known: known_trips(ends, trips).size,
     trips_in_town: ends.size * (ends.size - 1),
     recent_percent: extra_percent(recent),
     earlier_percent: extra_percent(earlier),
+    trips,
   }
 }
 

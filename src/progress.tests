@@ -46,7 +46,7 @@ test "she knows a trip if her latest attempt at it, in that direction, was fault
 
 test "a trip that today's town doesn't have is still driven, but isn't known" {
   progress = Progress(terrace(), [each(faultless("a", "d"), faultless("gone", "a"))])
-  expect (progress.driven, progress.faultless, progress.known) == (1, 1, 0)
+  expect (progress.trips.size, progress.faultless, progress.known) == (1, 1, 0)
 }
 
 test "a share is rounded to a whole percent, with halves up" {
@@ -96,7 +96,7 @@ test "the figures match a slow count, for any history" (attempts: List<Attempt>)
 
   newest = trips.reversed().filter(trip => trip.has_arrived)
   expect Progress(terrace(), trips) == Progress {
-    driven: attempts.size,
+    trips,
     arrived: attempts.count(attempt => attempt.has_arrived),
     faultless: attempts.count(attempt => attempt.has_arrived and not attempt.has_slip),
     known,

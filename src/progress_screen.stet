@@ -11,7 +11,7 @@ pub fn show(edit app: App, progress: Progress) {
   widgets.title_bar(app.town.name, "Your progress")
   ui.column(height: :fill, gap: 1, padding: (1, 1), () => {
     ui.text(summary(progress), style: Style { bold: true })
-    trips = app.logbook.trips
+    trips = progress.trips
     ui.scroll_list("trips", trips.size, i => {
       number = trips.size - i
       trip_row(number, trips[number - 1])
@@ -26,7 +26,7 @@ pub fn show(edit app: App, progress: Progress) {
 fn summary(progress: Progress) -> Text {
   (arrived, faultless) = (progress.arrived.with_commas(), progress.faultless.with_commas())
   """
-    {progress.driven.with_noun("trip")}, {arrived} arrived, {faultless} faultless
+    {progress.trips.size.with_noun("trip")}, {arrived} arrived, {faultless} faultless
     Knows {progress.known.with_commas()} of {progress.trips_in_town.with_noun("trip")}
     Extra distance, last ten arrivals: {share(progress.recent_percent)}
     Extra distance, the ten before:    {share(progress.earlier_percent)}
