@@ -33,7 +33,8 @@
 - A weak junction that's on no trip's shown route stays marked until she passes it cleanly or clears it, and never holds back the others.
 - A trip is saved before its review shows, and a cleared mark at once. A trip that's cut short before its review leaves no trace, even if the car had arrived. Chance isn't saved, so vans, and the choice among equally good trips, differ from run to run.
 - "Not saved:" stays on every screen until a save works. The save is tried once more as the program ends, and if that fails too, it says so on standard error. The exit code doesn't change.
-- A logbook that can be read but not written opens, and its saves fail. They also fail while it's missing, or holds anything that this run didn't read or write.
+- A read-only logbook is refused, since it can't be locked or saved.
+- If the logbook is deleted or an older copy is put back while the program runs, the next save makes it whole again. Other copies are then kept out only during a save. A save fails, and changes nothing, if the file holds anything that this run didn't read or write.
 - Town names have to match exactly, apart from spacing. A street file is never the same town as an invented one.
 - A junction is known by its name in the street file. One that has gone is neither shown nor practised, and has its mark again if it comes back. A past trip keeps its names and distances, and counts as one of today's trips if the junctions at both its ends have landmarks, whatever those are called.
 - Any change to a logbook by hand counts as damage. What a crash leaves of an unfinished save doesn't, and the next save removes it.
