@@ -1,5 +1,6 @@
 // What a learner has done in one town. It knows junctions by name and holds no ids, so that it
 // stays true when she corrects her street file.
+import json { Json }
 import ./coach { Coach, Fare, Weakness }
 import ./recital { Recital }
 import ./town { JunctionId, Landmark, Town }
@@ -21,6 +22,8 @@ pub data PastTrip {
 // A trip that has ended, or with no trip, a mark that she cleared. `passes_owed` has only the
 // junctions that this changed, so one that has gone from the street file keeps its mark.
 pub data Entry { trip: PastTrip?, passes_owed: Map<Text, Size> }
+
+pub Entry is Json { is_saved = true }
 
 // The oldest entry comes first.
 pub data Logbook { entries: List<Entry> = [] }
