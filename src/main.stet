@@ -1,4 +1,4 @@
-// recite [FILE] [--town NUMBER]
+// recite [FILE] [--town NUMBER] [--log LOGBOOK]
 //
 // A route memory trainer for drivers.
 import cli
@@ -9,6 +9,8 @@ import terminal
 import extra/term_ui as ui
 import ./app { App }
 import ./invent
+import ./journal
+import ./logbook_file { LogbookFile, Origin }
 import ./street_file
 import ./town { Town }
 import ./view
@@ -17,10 +19,13 @@ import ./view
 // FILE, or else invented.
 data Options {
   file: cli.File?,
-  number: Int?,  // go back to the invented town with this number
+  number: Int?,    // go back to the invented town with this number
+  log: cli.File?,  // keep your progress in this file, from one evening to the next
 } where file is none or number is none, "give a FILE or --town, but not both"
 
-Options is cli.Cli { file as "FILE", number as "--town NUMBER" }
+Options is cli.Cli {
+  file as "FILE", number as "--town NUMBER", log as "--log LOGBOOK"
+}
 
 // How long the program has to finish after a signal such as SIGTERM.
 const time_to_stop = 5s
@@ -28,11 +33,44 @@ const time_to_stop = 5s
 // A new town's number is short enough to remember.
 const town_numbers = 100_000
 
-fn choose_town(options: Options) -> Town {
-  if options.file is some(file) { return street_file.parse(io.read_text(file.path())) }
-  number = options.number else Random.below(town_numbers)
+data LogbookRefused { reason: Text }
+
+fn invented_town(number: Int) -> Town {
   town = invent.town_from(number)
   Town { ..town, name: "{town.name} (town {number})" }
+}
+
+fn choose_town(options: Options) -> (Town, Origin) {
+  if options.file is some(file) {
+    town = street_file.parse(io.read_text(file.path()))
+    return (town, :street_file(town.name))
+  }
+
+  number = options.number else Random.below(town_numbers)
+  (invented_town(number), :invented(number))
+}
+
+fn set_up(options: Options, seed: Int) -> (App, LogbookFile?) {
+  (town, origin) = choose_town(options)
+  log = options.log else return (App(town, seed), none)
+  (file, logbook) = logbook_file.open(log.path(), origin) catch e {
+    fail LogbookRefused {
+      reason: match e {
+        io.Error(error) => error.unquoted()
+        journal.Unusable(problem) => problem.reason
+      },
+    }
+  }
+
+  if file.origin == origin { return (App(town, seed, logbook), file) }
+  match copy file.origin {
+    :invented(number) if options.file is none and options.number is none =>
+      (App(invented_town(number), seed, logbook), file)
+    :invented(number) => fail LogbookRefused { reason: "it's for {invented_town(number).name}" }
+    :street_file(name) => fail LogbookRefused {
+      reason: "it's for {name}, and needs that town's street file",
+    }
+  }
 }
 
 // Takes over the terminal, runs the view until it ends, and then puts the terminal back.
@@ -49,17 +87,19 @@ fn run_on_screen(edit app: App) -> ui.Ending {
   ending
 }
 
-fn main() -> u8 {
+// The seed chooses the trips and the vans.
+pub fn run(seed: Int) -> u8 {
   options = cli.read<Options>("recite") catch e { return cli.report(e) }
-  town = choose_town(options) catch e {
+  var (app, _file) = set_up(options, seed) catch e {
     return match e {
       io.Error(reason) => io.report(2, "recite: {reason}")
       street_file.Invalid(invalid) =>
         io.report(2, "recite: {system.unquoted_line(invalid.message())}")
+      LogbookRefused(refused) =>
+        io.report(2, "recite: can't use the logbook: {system.unquoted_line(refused.reason)}")
     }
   }
 
-  var app = App(town, Random.below(Int.max_value()))
   ending = run_on_screen(edit app) catch e {
     return io.report(1, "recite: can't use the terminal: {e}")
   }
@@ -69,3 +109,5 @@ fn main() -> u8 {
     :interrupted => 130  // as a shell reports Ctrl-C
   }
 }
+
+fn main() -> u8 { run(Random.below(Int.max_value())) }
