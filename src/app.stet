@@ -17,6 +17,9 @@ pub type Screen =
   // She goes back to this review, or else to the map.
   | progress(Frozen<Progress>, Frozen<Review>?)
 
+// A save is due as soon as the logbook has a new entry, if it's kept in a file.
+pub type Saving = done | due | failed(reason: Text)
+
 // The state is copied at every key, so whatever grows with the town or the logbook is Frozen.
 pub type App {
   pub readonly town: Frozen<Town>,
@@ -25,6 +28,7 @@ pub type App {
   pub readonly coach: Coach,
   pub readonly logbook: Frozen<Logbook>,
   pub readonly trip_count: Int,
+  pub saving: Saving = :done,
   pub study: Study,
   // What the learner has typed of her next call.
   pub draft: Text = "",
@@ -87,8 +91,8 @@ pub fn App.end_trip(edit self) {
     before = copy @coach
     @coach.record(recital.junctions_passed(), recital.slips)
     entry = Entry(@town, PastTrip(recital), before, @coach)
-    @logbook.edit_value(book => book.entries.push(entry))
     @screen = :reviewing(Frozen.of(Review(recital)))
+    @log(entry)
   }
 }
 
@@ -103,8 +107,7 @@ pub fn App.clear_mark(edit self) {
   at = @study.chosen_weak_junction() else return
   before = copy @coach
   @coach.clear(at)
-  entry = Entry(@town, none, before, @coach)
-  @logbook.edit_value(book => book.entries.push(entry))
+  @log(Entry(@town, none, before, @coach))
   @study.report_cleared(@town, at)
 }
 
@@ -121,4 +124,9 @@ pub fn App.show_progress(edit self) {
 pub fn App.leave_progress(edit self) {
   :progress(_, review) = @screen else return
   @screen = if review is some(shown) { :reviewing(shown) } else { :studying }
+}
+
+fn App.log(edit self, take entry: Entry) {
+  @logbook.edit_value(book => book.entries.push(entry))
+  @saving = :due
 }

@@ -1,6 +1,8 @@
 // These tests run the whole program on a simulated machine, again and again with one logbook.
 import extra/tui
-import server/scenarios { HostProcess, becomes_true, read_file, start_command, write_file }
+import server/scenarios {
+  HostProcess, becomes_true, read_file, set_disk_fault, start_command, write_file,
+}
 import ./invent
 import ./main
 
@@ -100,7 +102,7 @@ test "a logbook that's damaged, isn't one or can't be made is refused" with scen
     start("square --log ann").quit()
     write_file("ann", (read_file("ann") else panic("it wasn't made")).replace("ham", "hum"))
     expect refusal("square --log ann") == "it's damaged"
-    scenarios.set_disk_fault(:full)
+    set_disk_fault(:full)
     expect refusal("square --log bob").contains("the disk is full")
   })
 }
@@ -126,5 +128,236 @@ test "of three copies that begin a logbook at once, just one gets it" with scena
 
     expect copies.count(process => process.exit_code() == 2) == 2
     expect copies.count(process => Running { process }.screen().contains("Study the map")) == 1
+  })
+}
+
+const escape = "\x1b"
+const outward = "Station → Ferry"
+const homeward = "Ferry → Station"
+const nothing_weak = "There are no weak junctions to show."
+const only_b_is_weak = "1/1  You've slipped at the corner of High Street and Mill Lane."
+
+// Starts a trip, makes the calls, and stops at its review.
+fn Running.drive(self, title: Str, calls: [Str]) {
+  @press("\r", title)
+  @press(calls.join("\r") + "\r", "You've arrived")
+  @press("\r", "Route accepted.")
+}
+
+fn Running.give_up_a_trip(self) {
+  @press("\r", "Call each turn.")
+  @press(escape, "You gave up")
+}
+
+// Returns the lines of her progress, with single spaces.
+fn Running.progress(self) -> List<Text> {
+  @press("p", "Your progress")
+  lines = @screen().lines().map(line => line.words().list().join(" "))
+  @press(escape, "p progress")
+  lines[1..23].filter(line => not line.is_empty())
+}
+
+fn with_logbook() -> Running { start("square --log ann") }
+
+fn slip_at_b_and_be_killed() {
+  program = with_logbook()
+  program.drive(outward, ["east High Street", "right Mill Lane", "left Mill Lane"])
+  program.kill()
+}
+
+test "killed at a review, she goes on with her weak junction and the next trip" with scenarios {
+  in_scene(() => {
+    slip_at_b_and_be_killed()
+    program = with_logbook()
+    program.press("w", only_b_is_weak)
+    program.press("\r", homeward)
+    expect program.screen().contains("Trip 2,")
+  })
+}
+
+test "two clean passes mend a junction, on different evenings" with scenarios {
+  in_scene(() => {
+    slip_at_b_and_be_killed()
+    second = with_logbook()
+    second.drive(homeward, ["south Mill Lane", "right High Street"])
+    second.quit()
+
+    third = with_logbook()
+    third.press("w", only_b_is_weak)
+    third.drive(outward, ["east High Street", "left Mill Lane"])
+    expect third.screen().contains("Trip 3")
+    third.quit()
+
+    fourth = with_logbook()
+    fourth.press("w", nothing_weak)
+    expect fourth.progress()[..4] == [
+      "3 trips, 3 arrived, 2 faultless",
+      "Knows 2 of 2 trips",
+      "Extra distance, last ten arrivals: 0%",
+      "Extra distance, the ten before: -",
+    ]
+  })
+}
+
+test "a trip that she gives up is kept, and one that Ctrl-C cuts short isn't" with scenarios {
+  in_scene(() => {
+    program = with_logbook()
+    program.drive(outward, ["north Kiln Hill", "right Park Road"])
+    program.drive(outward, ["east High Street", "left Mill Lane"])
+    program.give_up_a_trip()
+    saved = read_file("ann")
+    program.press("\r?", "Try “")
+    program.process.type_text("\x03")
+    expect program.process.wait_for_exit(2s) == 130 and read_file("ann") == saved
+    expect with_logbook().progress() == [
+      "3 trips, 2 arrived, 1 faultless",
+      "Knows 0 of 2 trips",
+      "Extra distance, last ten arrivals: 7%",
+      "Extra distance, the ten before: -",
+      "Trip 3 Station → Ferry gave up 0 m extra 1 slip",
+      "Trip 2 Station → Ferry arrived 0 m extra no slips",
+      "Trip 1 Station → Ferry arrived 56 m extra 1 slip",
+    ]
+  })
+}
+
+// Drives the next two trips without a fault, whichever comes first. She's then at the map.
+fn Running.drive_there_and_back(self, between: fn()) {
+  for trip in 0..2 {
+    @press("\r", "Call each turn.")
+    calls = if @screen().contains(outward) { "e high\rl mill\r" } else { "s mill\rr high\r" }
+    @press(calls + "\r", "Route accepted. No extra distance.")
+    @press("m", "Study the map")
+    if trip == 0 { between() }
+  }
+}
+
+test "a mark follows its junction's name, and waits while that's gone" with scenarios {
+  in_scene(() => {
+    slip_at_b_and_be_killed()
+    lines = squareham.replace("b: 200 0", "b: 210 0").lines().map(line => "{line}\n")
+    corrected = (lines[..1] + lines[1..5].reversed() + lines[5..]).join("")
+    write_file("square", corrected)
+    moved = with_logbook()
+    moved.press("w", only_b_is_weak)
+    moved.quit()
+
+    write_file("square", corrected.replace(" b", " z"))
+    renamed = with_logbook()
+    renamed.press("w", nothing_weak)
+    renamed.drive_there_and_back(() => {})
+    renamed.quit()
+
+    write_file("square", corrected)
+    restored = with_logbook()
+    restored.press("w", only_b_is_weak)
+    restored.drive_there_and_back(() => restored.press("w", only_b_is_weak))
+    restored.press("w", nothing_weak)
+  })
+}
+
+test "an invented town's logbook goes back to that town, and its weak junction" with scenarios {
+  in_scene(() => {
+    first = start("--town 8 --log bob")
+    first.give_up_a_trip()
+    first.press("mw", "1/1  You've slipped at")
+    map = first.screen()
+    first.quit()
+
+    second = start(each("--log bob", "--town 8 --log bob"))
+    second.press("w", "1/1  You've slipped at")
+    expect second.screen() == map and map.contains("(town 8)")
+  })
+}
+
+test "a cleared mark is saved at once, and changes no past trip" with scenarios {
+  in_scene(() => {
+    slip_at_b_and_be_killed()
+    saved = read_file("ann")
+    program = with_logbook()
+    program.press("xw", only_b_is_weak)
+    expect read_file("ann") == saved
+    program.press("x", "You've cleared")
+    program.kill()
+
+    later = with_logbook()
+    later.press("w", nothing_weak)
+    expect later.progress()[4..] == ["Trip 1 Station → Ferry arrived 0 m extra 1 slip"]
+  })
+}
+
+fn logged_trips() -> List<Text> { with_logbook().progress()[4..].map(line => copy line[..6]) }
+
+test "a save that fails says why, and the next one makes up for it" with scenarios {
+  in_scene(() => {
+    program = with_logbook()
+    set_disk_fault(:full)
+    program.give_up_a_trip()
+    expect program.screen().contains("Not saved: the disk is full")
+    expect program.screen().contains("q quit")
+    set_disk_fault(:ok)
+    program.give_up_a_trip()
+    expect not program.screen().contains("Not saved")
+    program.kill()
+    expect logged_trips() == ["Trip 2", "Trip 1"]
+  })
+}
+
+test "a save that failed is tried again as she quits" with scenarios {
+  in_scene(() => {
+    program = with_logbook()
+    set_disk_fault(:full)
+    program.give_up_a_trip()
+    has_room = each(false, true)
+    if has_room { set_disk_fault(:ok) }
+    program.quit()
+    expect program.process.terminal_output().contains("recite: Not saved:") == not has_room
+    set_disk_fault(:ok)
+    expect logged_trips().size == if has_room { 1 } else { 0 }
+  })
+}
+
+test "a review waits for a slow disk" with scenarios {
+  in_scene(() => {
+    program = with_logbook()
+    program.press("\r", outward)
+    set_disk_fault(:slow(1s))
+    program.process.type_text(escape)
+    expect becomes_true(10s, () => program.screen().contains("You gave up"))
+    scenarios.power_loss()
+    set_disk_fault(:ok)
+    expect logged_trips() == ["Trip 1"]
+  })
+}
+
+test "without a logbook, nothing is written" with scenarios {
+  in_scene(() => {
+    program = start("square")
+    program.give_up_a_trip()
+    program.press("mwx", "You've cleared")
+    program.quit()
+    expect scenarios.main_host().edit_disk(disk => disk.changes_tried) == 0
+  })
+}
+
+test "whatever fails, a trip whose review she saw with no warning is kept once" with scenarios {
+  in_scene(() => {
+    program = with_logbook()
+    var seen = 0
+    simulate(
+      () => for number in 1..=2 {
+        for keys in ["\r", escape] {
+          program.process.type_text(keys)
+          scenarios.wait(1s)
+        }
+
+        screen = program.screen()
+        is_review = screen.contains("You gave up") and screen.contains("Trip {number}")
+        if is_review and not screen.contains("Not saved") { seen = number }
+      }
+    )
+
+    scenarios.power_loss()
+    expect seen <= logged_trips().size <= 2
   })
 }

@@ -73,14 +73,33 @@ fn set_up(options: Options, seed: Int) -> (App, LogbookFile?) {
   }
 }
 
+fn save(edit app: App, file: LogbookFile) {
+  app.saving = :done
+  file.save(app.logbook) catch e {
+    app.saving = :failed(match e {
+      io.Error(error) => "{error.reason}"
+      journal.Unusable(problem) => "the logbook can't be used, as {problem.reason}"
+    })
+  }
+}
+
 // Takes over the terminal, runs the view until it ends, and then puts the terminal back.
-fn run_on_screen(edit app: App) -> ui.Ending {
+fn run_on_screen(edit app: App, file: LogbookFile?) -> ui.Ending {
   (ending, received) = terminal.full_screen(time_to_stop, screen => with ScreenIo = screen.io() {
     options = ui.Options { uses_mouse: false }
     ui.run(edit app, options, (edit draft, edit provider) => with ui.View = edit provider {
       view.show(edit draft)
+
+      // This is still the pass that took the key, so the review hasn't been painted yet.
+      if draft.saving is :due and file is some(opened) { save(edit draft, opened) }
     })
   })
+
+  // There may be room by now, and no later save will make up for it.
+  if app.saving is not :done and file is some(opened) {
+    save(edit app, opened)
+    if app.saving is :failed(reason) { io.print_error("recite: Not saved: {reason}") }
+  }
 
   // If a signal stopped the program, it exits by that signal once main has returned.
   if received is some(signal) { Signals.exit_with_signal(signal) }
@@ -90,7 +109,7 @@ fn run_on_screen(edit app: App) -> ui.Ending {
 // The seed chooses the trips and the vans.
 pub fn run(seed: Int) -> u8 {
   options = cli.read<Options>("recite") catch e { return cli.report(e) }
-  var (app, _file) = set_up(options, seed) catch e {
+  var (app, file) = set_up(options, seed) catch e {
     return match e {
       io.Error(reason) => io.report(2, "recite: {reason}")
       street_file.Invalid(invalid) =>
@@ -100,7 +119,7 @@ pub fn run(seed: Int) -> u8 {
     }
   }
 
-  ending = run_on_screen(edit app) catch e {
+  ending = run_on_screen(edit app, file) catch e {
     return io.report(1, "recite: can't use the terminal: {e}")
   }
 

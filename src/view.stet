@@ -1,4 +1,6 @@
 // Chooses the screen to show.
+import extra/term_ui as ui
+import extra/tui { Style }
 import ./app { App }
 import ./map
 import ./progress_screen
@@ -16,5 +18,9 @@ pub fn show(edit app: App) {
     :reciting(recital) => recital_screen.show(edit app, recital)
     :reviewing(review) => review_screen.show(edit app, review)
     :progress(progress, _) => progress_screen.show(edit app, progress)
+  }
+
+  if app.saving is :failed(reason) {
+    ui.text(" Not saved: {reason}", style: Style { color: :red, bold: true })
   }
 }
