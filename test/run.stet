@@ -1,13 +1,16 @@
 // Types into the built program, PROGRAM, on a terminal of its own. It drives whole trips by the
-// hints, in an invented town and in a street file of 10,000 junctions.
+// hints, in an invented town and in a street file of 10,000 junctions, with a logbook of 10,000
+// trips.
 import exec
 import io
 import net
-import settings
 import tasks
 import extra/tui
+import /src/logbook { Entry, PastTrip, Place }
+import /src/logbook_file
 
 const large_town_side = 100
+const past_trips = 10_000
 
 type Player { terminal: net.ConnId, screen: tui.Pane = tui.Pane.new(120, 40, 0) }
 
@@ -43,7 +46,8 @@ fn Player.drive_a_trip(edit self) {
   if not review.contains("Route accepted") or not is_perfect { panic("bad review: {review}") }
 }
 
-fn play(command: exec.Command) {
+// `trips_before` is how many trips she has driven on other evenings.
+fn play(command: exec.Command, trips_before: Int = 0) {
   options = exec.Start {
     input: :terminal,
     output: :terminal,
@@ -57,6 +61,9 @@ fn play(command: exec.Command) {
   var player = Player { terminal }
   _ = player.wait_until(text => text.contains("Study the map"))
   for _ in 0..3 { player.drive_a_trip() }
+  progress = player.press("p")
+  total = (trips_before + 3).with_commas()
+  if not progress.contains("{total} trips, {total} arrived") { panic("bad progress: {progress}") }
   player.terminal.add("q".bytes)
 
   // Read to the end, since it can't end while the terminal's buffer is full.
@@ -82,9 +89,38 @@ fn large_town() -> Text {
   text
 }
 
+fn write_long_logbook(path: Path) {
+  var (file, logbook) = logbook_file.open(path, :street_file("Unnamed town"))
+  for i in 0..past_trips {
+    trip = PastTrip {
+      from: stop(i % large_town_side),
+      to: stop((i + 1) % large_town_side),
+      has_arrived: true,
+      shortest_metres: 5000,
+      own_extra_metres: 200,
+      slip_count: 1,
+    }
+
+    slip = "{i % large_town_side},{i / large_town_side}"
+    logbook.entries.push(Entry { trip, passes_owed: Map.of_pairs([(slip, Size(2))]) })
+  }
+
+  // A missing logbook is written whole, which saves two syncs for each trip.
+  io.remove(path)
+  file.save(logbook)
+}
+
+fn stop(i: Int) -> Place {
+  Place { landmark: "Stop {i}", junction: "{i},{i * 37 % large_town_side}" }
+}
+
 fn main() {
-  program = settings.program("PROGRAM") else panic("PROGRAM isn't set")
-  play(program)
+  program = Env.get("PROGRAM") else panic("PROGRAM isn't set")
+  play("{program}")
   io.save("large.streets", large_town())
   play("{program} large.streets")
+  write_long_logbook("large.log")
+  for evening in 0..2 {
+    play("{program} large.streets --log large.log", past_trips + 3 * evening)
+  }
 }
