@@ -86,6 +86,14 @@ pub fn App.end_trip(edit self) {
     }
   }
 
+  // The trip is logged once, after those before it, and a save falls due.
+  claim if old @screen is :reciting(_) {
+    @logbook.entries.size == old @logbook.entries.size + 1
+      and identical(@logbook.entries[..@logbook.entries.size - 1], old @logbook.entries[..])
+      and @logbook.entries.last()?.trip is not none
+      and @saving is :due
+  }
+
   if edit @screen is :reciting(recital) {
     if not recital.is_over() { recital.give_up() }
     before = copy @coach
@@ -104,6 +112,15 @@ pub fn App.return_to_map(edit self) {
 }
 
 pub fn App.clear_mark(edit self) {
+  claim every at: JunctionId {
+    @coach.passes_owed(at)
+      == if (old @study).chosen_weak_junction() == at { 0 } else { (old @coach).passes_owed(at) }
+  }
+
+  // It changes no past trip, and adds none.
+  claim @logbook.entries.size >= old @logbook.entries.size
+    and every i, entry in @logbook.entries { entry.trip == (old @logbook.entries).get(i)?.trip }
+
   at = @study.chosen_weak_junction() else return
   before = copy @coach
   @coach.clear(at)

@@ -121,6 +121,11 @@ fn read_contents(file: io.File) -> Contents {
 // `added` has every record since the journal was opened. This writes those that the file lacks, so
 // it can be called again after any failure, and none is ever written twice.
 pub fn Journal.save(self, added: [Record]) {
+  // A save that succeeds has synced all that it wrote.
+  claim if succeeds {
+    after io.File.write_at(_, _, _) returned _ { io.File.sync returned _ }
+  }
+
   records = @first_records + added
   begin_if_empty(@path, records)
 

@@ -32,10 +32,28 @@ pub fn Progress.new(town: Town, take trips: List<PastTrip>) -> Progress {
   }
 }
 
+spec fn was_last_faultless(trips: [PastTrip], way: (Text, Text)) -> Bool {
+  last = trips.last() else return false
+  if last.from.junction == way.0 and last.to.junction == way.1 {
+    return last.has_arrived and last.slip_count == 0
+  }
+
+  was_last_faultless(trips[..trips.size - 1], way)
+}
+
 // Returns each trip between two of these junctions whose latest attempt was faultless.
 fn known_trips(ends: Set<Text>, trips: [PastTrip]) -> Set<(Text, Text)> {
+  claim every way: (Text, Text) {
+    result.has(way) == (ends.has(way.0) and ends.has(way.1) and was_last_faultless(trips, way))
+  }
+
   var known = Set<(Text, Text)>()
-  for trip in trips {
+  for i, trip in trips {
+    invariant every other: (Text, Text) {
+      known.has(other)
+        == (ends.has(other.0) and ends.has(other.1) and was_last_faultless(trips[..i], other))
+    }
+
     way = (copy trip.from.junction, copy trip.to.junction)
     if not ends.has(way.0) or not ends.has(way.1) { continue }
     if trip.is_faultless() { known.add(way) } else { known.swap_remove(way) }
@@ -45,6 +63,15 @@ fn known_trips(ends: Set<Text>, trips: [PastTrip]) -> Set<(Text, Text)> {
 }
 
 fn extra_percent(arrivals: [PastTrip]) -> Int? {
+  claim (result is none) == arrivals.is_empty()
+
+  // It's the nearest whole percent, and a half goes up.
+  claim if result is some(percent) {
+    (2 * percent - 1) * arrivals.sum(trip => trip.shortest_metres)
+      <= 200 * arrivals.sum(trip => trip.own_extra_metres)
+      < (2 * percent + 1) * arrivals.sum(trip => trip.shortest_metres)
+  }
+
   if arrivals.is_empty() { return none }
   extra = arrivals.sum(trip => trip.own_extra_metres)
   shortest = arrivals.sum(trip => trip.shortest_metres)
