@@ -179,12 +179,11 @@ fn App.marks(self) -> Map<Text, Int> {
   Map.of_pairs(@coach.weakness.map((at, owed) => (@town.junction_name(at), Int(owed))))
 }
 
-// Drives a trip with these moves, and then finishes it or gives up. She may then clear a mark.
+// Drives the trip with these moves, and then finishes it or gives up. She may then clear a mark.
 data Outing { moves: drivers.Moves, needs_hint: Bool, finishes: Bool, clears: Bool, restarts: Bool }
 type Outings = List<Outing> where it.size <= 8
 
 fn App.go_out(edit self, outing: Outing) {
-  @start_trip()
   for move in outing.moves.first_items(3) {
     if not @recital().is_over() { @say(drivers.call_for(@recital(), move).text()) }
   }
@@ -199,20 +198,56 @@ fn App.go_out(edit self, outing: Outing) {
   }
 }
 
-test "starting again, however often, changes neither her marks, her progress nor her next trip" (
+// Returns the weakness on the trip that's set, whether it's a repeat, and whether it's long enough.
+fn App.merit_of_trip(self) -> (Int, Bool, Bool) {
+  (from, to) = (@recital().from.at, @recital().to.at)
+  junctions = junctions_between(@town, from, to)
+  is_repeat = @logbook.trips().last() is some(last)
+    and (last.from.junction, last.to.junction)
+      == (@town.junction_name(from), @town.junction_name(to))
+  (junctions.sum(at => @coach.weakness.get(at) else 0), is_repeat, junctions.size >= 4)
+}
+
+test "starting again changes neither her marks, her progress nor how good her next trip is" (
   seed: Int,
   is_invented: Bool,
   outings: Outings,
 ) {
   town = if is_invented { invent.town_from(seed) } else { street_file.parse(saltmarket) }
+  compare_with_restarts(town, seed, outings)
+}
+
+test "that holds after a slip at a junction that's on no trip" {
+  quitting = Outing {
+    moves: [],
+    needs_hint: false,
+    finishes: false,
+    clears: false,
+    restarts: false,
+  }
+
+  compare_with_restarts(invent.town_from(2), 2, [
+    quitting,
+    Outing { ..quitting, moves: [:wander(92)], clears: true },
+    Outing { ..quitting, clears: true, restarts: true },
+    quitting,
+  ])
+}
+
+fn compare_with_restarts(town: Town, seed: Int, outings: [Outing]) {
   var steady = App(town, seed), restarted = App(town, seed)
   for outing in outings {
+    var fresh = restarted.restarted_in(town)
+    fresh.start_trip()
+    steady.start_trip()
+    expect fresh.merit_of_trip() == steady.merit_of_trip()
+
+    // Chance chooses among equally good trips, so both are given the same one, with the same vans.
+    restarted.start_trip()
+    restarted.screen = steady.screen
     steady.go_out(outing)
     restarted.go_out(outing)
-    if outing.restarts {
-      restarted = App { ..restarted.restarted_in(town), rng: steady.rng }
-    }
-
+    if outing.restarts { restarted = restarted.restarted_in(town) }
     expect restarted.coach.weakness == steady.coach.weakness
     expect restarted.trip_count == steady.trip_count
     expect restarted.logbook.trips() == steady.logbook.trips()
@@ -224,7 +259,11 @@ test "her marks stay with their junctions, however the file's lines are reordere
   outings: Outings,
 ) {
   var app = App(street_file.parse(saltmarket), seed), rng = random.new(seed)
-  for outing in outings { app.go_out(outing) }
+  for outing in outings {
+    app.start_trip()
+    app.go_out(outing)
+  }
+
   var junctions = saltmarket.lines().filter(line => line.starts_with("junction"))
   rng.shuffle(edit junctions)
   others = saltmarket.lines().filter(line => not line.starts_with("junction"))
