@@ -1,7 +1,7 @@
 # Notes
 
 ## Open questions
-- Should a street file with no `town:` line be allowed a logbook? Every such file is "Unnamed town", so for now they're all one town, and one's logbook opens with another.
+- Should a trip that she doesn't know come before her weak junctions? Sometimes only trips that she knows go through one, as when she has just got right the only trip that does, and it needs a second clean pass. She can't then have both. For now rule 7 wins, so she's set a trip that she knows, and the others wait until the mark is mended or cleared.
 
 ## Rules that must always hold
 1. If my route is connected and obeys the one-way streets and banned turns, it's accepted, however long it is.
@@ -16,6 +16,7 @@
 10. With a logbook, quitting and starting again changes nothing: my weak junctions and progress are what they'd be if I had never stopped.
 11. Once I've seen a trip's review with no "Not saved", that trip is in my logbook exactly once, however the program ends.
 12. A file that's refused is never changed.
+13. If I never slip, I'm set every trip in town once before any comes round again, even if I quit and go on from my logbook.
 
 ## Other rules
 - A U-turn at a junction is legal unless it's banned.
@@ -35,12 +36,15 @@
 - "Not saved:" stays on every screen until a save works. The save is tried once more as the program ends, and if that fails too, it says so on standard error. The exit code doesn't change.
 - A read-only logbook is refused, since it can't be locked or saved.
 - If the logbook is deleted or an older copy is put back while the program runs, the next save makes it whole again. Other copies are then kept out only during a save. A save fails, and changes nothing, if the file holds anything that this run didn't read or write.
+- A street file with no `town:` line can't have a logbook. That's refused before the logbook is opened or made.
 - Town names have to match exactly, apart from spacing. A street file is never the same town as an invented one.
 - A junction is known by its name in the street file. One that has gone is neither shown nor practised, and has its mark again if it comes back. A past trip keeps its names and distances, and counts as one of today's trips if the junctions at both its ends have landmarks, whatever those are called.
 - Any change to a logbook by hand counts as damage. What a crash leaves of an unfinished save doesn't, and the next save removes it.
 - After `x`, no junction is chosen, so a second `x` clears nothing.
-- A trip isn't set twice running, unless it's the only one through a weak junction. Trips between the same two junctions, in the same direction, are the same trip, whichever landmarks name them.
-- In a town with more than eight landmarks, the next trip is chosen among the eight nearest to the weakest junction, and the last trip's two. The first time that those miss every weak junction, the whole town is searched, which takes about 4 s for 1,000 landmarks among 10,000 junctions. From then on, junctions that are on no trip are passed over, and a trip through the weakest of the rest is always among the choices. So a trip can still be repeated when one that wasn't among them would do.
+- While there's a trip that she doesn't know, other than the one that she has just driven, the next trip is one that she doesn't know, however short it is and however many landmarks there are. The one exception is rule 7, when only trips that she knows go through a weak junction.
+- A trip isn't set twice running, unless it's the only one through a weak junction, or she has others to learn and it's the only one through a weak junction that she doesn't know. Trips between the same two junctions, in the same direction, are the same trip, whichever landmarks name them.
+- In a town with more than eight landmarks, the next trip is chosen among the eight nearest to the weakest junction, and the last trip's two. The first time that those miss every weak junction, the whole town is searched, which takes about 4 s for 1,000 landmarks among 10,000 junctions. From then on, junctions that are on no trip are passed over, and a trip through the weakest of the rest is always among the choices. So once she has no other trip to learn, a trip can still be repeated when one that wasn't among them would do.
+- If those choices have no new trip that she doesn't know, or none through a weak junction, one from elsewhere in town joins them.
 - Street names that differ only in case, accents, punctuation, invisible characters or a usual abbreviation are the same street.
 - Where a street's name doesn't fit on the map, its last word is left out, unless that would make it another street's name.
 - On the study map, a weak junction's `!` never hides a `⊘`. It goes beside it, on the right if it can, and hides no other symbol. If there are symbols all round, it's left out until she zooms in.
