@@ -95,6 +95,32 @@ test "a logbook is refused in another town, and its own is named" with scenarios
   })
 }
 
+const nameless = squareham.replace("town: Squareham\n", "")
+const needs_a_name = "the street file needs a `town:` line"
+
+test "a street file with no town line can't begin a logbook, but works without one" with scenarios {
+  in_scene(() => {
+    write_file("square", nameless)
+    if each(false, true) { write_file("new", "") }
+    expect refusal("square --log new") == needs_a_name
+    expect start("square").screen().contains("Unnamed town")
+  })
+}
+
+test "a logbook that was begun for such a file opens once the file names its town" with scenarios {
+  in_scene(() => {
+    // Earlier versions wrote the same logbook with this line as without it.
+    named = "town: Unnamed town\n{nameless}"
+    write_file("square", named)
+    slip_at_b_and_be_killed()
+
+    write_file("square", nameless)
+    expect refusal("square --log ann") == needs_a_name
+    write_file("square", named)
+    with_logbook().press("w", only_b_is_weak)
+  })
+}
+
 test "a logbook that's damaged, isn't one or can't be made is refused" with scenarios {
   in_scene(() => {
     expect refusal("square --log square") == "it isn't a logbook"

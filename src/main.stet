@@ -53,6 +53,10 @@ fn choose_town(options: Options) -> (Town, Origin) {
 fn set_up(options: Options, seed: Int) -> (App, LogbookFile?) {
   (town, origin) = choose_town(options)
   log = options.log else return (App(town, seed), none)
+  if not town.is_named {
+    fail LogbookRefused { reason: "the street file needs a `town:` line" }
+  }
+
   (file, logbook) = logbook_file.open(log.path(), origin) catch e {
     fail LogbookRefused {
       reason: match e {

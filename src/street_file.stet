@@ -12,7 +12,7 @@ pub fn Invalid.message(self) -> Text {
 }
 
 type Reader {
-  town: Town = Town { name: "Unnamed town" },
+  town: Town = Town { name: "Unnamed town", is_named: false },
   line: Int = 0,
   // The file's own names for its junctions, in the order of their ids.
   junctions: Map<Text, JunctionId> = Map(),
@@ -40,7 +40,10 @@ fn Reader.read_line(edit self, line: Str) {
   name = unicode.trim(rest else "")
   values = tail.words().list()
   match kind {
-    "town" if name.is_empty() and not values.is_empty() => @town.name = values.join(" ")
+    "town" if name.is_empty() and not values.is_empty() => {
+      @town.name = values.join(" ")
+      @town.is_named = true
+    }
     "town" => fail @invalid("expected `town: NAME`")
     "junction" => @read_junction(name, values)
     "street" => @read_street(name, values, is_one_way: false)

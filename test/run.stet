@@ -74,7 +74,7 @@ fn play(command: exec.Command, trips_before: Int = 0) {
 // A grid in which every third street is one-way.
 fn large_town() -> Text {
   side = large_town_side
-  var text = ""
+  var text = "town: Gridley\n"
   for x in 0..side {
     for y in 0..side { text.add("junction {x},{y}: {x * 110} {y * 90}\n") }
   }
@@ -90,7 +90,7 @@ fn large_town() -> Text {
 }
 
 fn write_long_logbook(path: Path) {
-  var (file, logbook) = logbook_file.open(path, :street_file("Unnamed town"))
+  var (file, logbook) = logbook_file.open(path, :street_file("Gridley"))
   for i in 0..past_trips {
     trip = PastTrip {
       from: stop(i % large_town_side),
