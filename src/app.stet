@@ -97,8 +97,10 @@ pub fn App.end_trip(edit self) {
   if edit @screen is :reciting(recital) {
     if not recital.is_over() { recital.give_up() }
     before = copy @coach
+    trip = PastTrip(recital)
     @coach.record(recital.junctions_passed(), recital.slips)
-    entry = Entry(@town, PastTrip(recital), before, @coach)
+    @coach.record_attempt((recital.from.at, recital.to.at), trip.is_faultless())
+    entry = Entry(@town, trip, before, @coach)
     @screen = :reviewing(Frozen.of(Review(recital)))
     @log(entry)
   }

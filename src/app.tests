@@ -179,6 +179,10 @@ fn App.marks(self) -> Map<Text, Int> {
   Map.of_pairs(@coach.weakness.map((at, owed) => (@town.junction_name(at), Int(owed))))
 }
 
+fn App.known_by_name(self) -> Set<(Text, Text)> {
+  Set.of(@coach.known.map(((from, to)) => (@town.junction_name(from), @town.junction_name(to))))
+}
+
 // Drives the trip with these moves, and then finishes it or gives up. She may then clear a mark.
 data Outing { moves: drivers.Moves, needs_hint: Bool, finishes: Bool, clears: Bool, restarts: Bool }
 type Outings = List<Outing> where it.size <= 8
@@ -249,12 +253,14 @@ fn compare_with_restarts(town: Town, seed: Int, outings: [Outing]) {
     restarted.go_out(outing)
     if outing.restarts { restarted = restarted.restarted_in(town) }
     expect restarted.coach.weakness == steady.coach.weakness
+    expect restarted.coach.known == steady.coach.known
+    expect steady.coach.known.size == Progress(town, steady.logbook.trips()).known
     expect restarted.trip_count == steady.trip_count
     expect restarted.logbook.trips() == steady.logbook.trips()
   }
 }
 
-test "her marks stay with their junctions, however the file's lines are reordered" (
+test "her marks and known trips stay with their junctions, however the file's lines are reordered" (
   seed: Int,
   outings: Outings,
 ) {
@@ -267,13 +273,31 @@ test "her marks stay with their junctions, however the file's lines are reordere
   var junctions = saltmarket.lines().filter(line => line.starts_with("junction"))
   rng.shuffle(edit junctions)
   others = saltmarket.lines().filter(line => not line.starts_with("junction"))
-  expect app.restarted_in(street_file.parse((junctions + others).join("\n"))).marks() == app.marks()
+  later = app.restarted_in(street_file.parse((junctions + others).join("\n")))
+  expect later.marks() == app.marks() and later.known_by_name() == app.known_by_name()
 }
 
 fn two_stops(landmarks: Str) -> Town {
   street_file.parse(
     "junction a: 0 0\njunction b: 99 0\njunction c: 0 99\nstreet Ring: a b c a\n{landmarks}"
   )
+}
+
+test "she knows a trip until she slips on it or gives it up" {
+  var app = setting_off()
+  outward = app.screen
+  app.take_the_best_way()
+  app.end_trip()
+  expect app.known_by_name().keys() == [("a", "k")]
+
+  app.screen = outward
+  if each(false, true) {
+    app.ask_for_hint()
+    app.take_the_best_way()
+  }
+
+  app.end_trip()
+  expect app.coach.known.is_empty()
 }
 
 test "her last trip isn't set again, even if its landmarks have been renamed" (seed: Int) {

@@ -9,11 +9,19 @@ pub type Weakness = Int where it >= 1
 
 pub data Fare { from: Landmark, to: Landmark }
 
+// The junctions at a trip's start and finish. Landmarks can share a junction, and another name for
+// one end doesn't make a new trip.
+pub type Ends = (JunctionId, JunctionId)
+
+pub fn Fare.ends(self) -> Ends { (@from.at, @to.at) }
+
 // A trip that could be set, and the junctions that its shortest route drives on from.
 data Candidate { fare: Fare, junctions: List<JunctionId> }
 
 pub type Coach {
   pub readonly weakness: Map<JunctionId, Weakness> = Map(),
+  // The trips whose latest attempt was faultless.
+  pub readonly known: Frozen<Set<Ends>> = Frozen.of(Set()),
   last_fare: Fare? = none,
   // A trip through each junction that has one. This takes a search for every landmark in town, so
   // it's none until a shortlist has missed all of her weak junctions.
@@ -30,9 +38,10 @@ const worthwhile_roads = 4
 
 pub fn Coach.new(
   take weakness: Map<JunctionId, Weakness> = Map(),
+  take known: Set<Ends> = Set(),
   take last_fare: Fare? = none,
 ) -> Coach {
-  Coach { weakness, last_fare }
+  Coach { weakness, known: Frozen.of(known), last_fare }
 }
 
 pub spec fn Coach.passes_owed(self, at: JunctionId) -> Int { @weakness.get(at) else 0 }
@@ -86,6 +95,14 @@ pub fn Coach.record(edit self, passed: Set<JunctionId>, slips: Set<JunctionId>) 
   }
 }
 
+pub fn Coach.record_attempt(edit self, ends: Ends, is_faultless: Bool) {
+  if is_faultless {
+    _ = @known.edit_value(known => known.add(ends))
+  } else if @known.has(ends) {
+    _ = @known.edit_value(known => known.swap_remove(ends))
+  }
+}
+
 pub fn Coach.clear(edit self, at: JunctionId) {
   claim every other: JunctionId {
     @passes_owed(other) == if other == at { 0 } else { (old self).passes_owed(other) }
@@ -98,10 +115,7 @@ pub fn Coach.weakest_first(self) -> List<JunctionId> {
   @weakness.keys().sorted_by(at => (-@weakness[at], at))
 }
 
-// Landmarks can share a junction, and another name for one end doesn't make a new trip.
-fn Coach.has_just_set(self, fare: Fare) -> Bool {
-  @last_fare is some(last) and last.from.at == fare.from.at and last.to.at == fare.to.at
-}
+fn Coach.has_just_set(self, ends: Ends) -> Bool { @last_fare?.ends() == ends }
 
 // The options are shuffled, so that chance chooses among trips that are equally good.
 pub fn Coach.next_fare(edit self, town: Frozen<Town>, edit rng: Rng) -> Fare {
@@ -184,7 +198,12 @@ fn Coach.best_of(self, options: [Candidate]) -> Candidate? {
 
   options.max_by(trip => {
     practice = trip.junctions.sum(at => @weakness.get(at) else 0)
-    (practice > 0, not @has_just_set(trip.fare), practice, trip.junctions.size >= worthwhile_roads)
+    (
+      practice > 0,
+      not @has_just_set(trip.fare.ends()),
+      practice,
+      trip.junctions.size >= worthwhile_roads,
+    )
   })
 }
 

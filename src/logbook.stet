@@ -1,7 +1,8 @@
 // What a learner has done in one town. It knows junctions by name and holds no ids, so that it
 // stays true when she corrects her street file.
 import json { Json }
-import ./coach { Coach, Fare, Weakness }
+import ./coach { Coach, Ends, Fare, Weakness }
+import ./progress
 import ./recital { Recital }
 import ./town { JunctionId, Landmark, Town }
 
@@ -58,7 +59,9 @@ pub fn Entry.new(town: Town, take trip: PastTrip?, before: Coach, after: Coach) 
 pub fn Logbook.trips(self) -> List<PastTrip> { @entries.filter_map(entry => copy entry.trip) }
 
 // Returns the coach as she left it, for the part of the town that's still there.
-pub fn Logbook.coach(self, town: Town) -> Coach { Coach(@weakness(town), @last_fare(town)) }
+pub fn Logbook.coach(self, town: Town) -> Coach {
+  Coach(@weakness(town), @known(town), @last_fare(town))
+}
 
 fn Logbook.weakness(self, town: Town) -> Map<JunctionId, Weakness> {
   var latest = Map<Text, Size>(), weakness = Map<JunctionId, Weakness>()
@@ -71,6 +74,12 @@ fn Logbook.weakness(self, town: Town) -> Map<JunctionId, Weakness> {
   }
 
   weakness
+}
+
+fn Logbook.known(self, town: Town) -> Set<Ends> {
+  ids = Map.of(town.landmarks, landmark => (town.junction_name(landmark.at), landmark.at))
+  by_name = progress.known_trips(Set.of(ids.keys()), @trips())
+  Set.of(by_name.map(((from, to)) => (ids[from], ids[to])))
 }
 
 // Returns none if today's town doesn't have her last trip.

@@ -42,7 +42,7 @@ spec fn was_last_faultless(trips: [PastTrip], way: (Text, Text)) -> Bool {
 }
 
 // Returns each trip between two of these junctions whose latest attempt was faultless.
-fn known_trips(ends: Set<Text>, trips: [PastTrip]) -> Set<(Text, Text)> {
+pub fn known_trips(ends: Set<Text>, trips: [PastTrip]) -> Set<(Text, Text)> {
   claim every way: (Text, Text) {
     result.has(way) == (ends.has(way.0) and ends.has(way.1) and was_last_faultless(trips, way))
   }
