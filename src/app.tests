@@ -322,3 +322,122 @@ test "she can go on when a landmark of her last trip has moved" (seed: Int) {
   later.start_trip()
   expect later.trip_count == 2 and later.recital().from.at + later.recital().to.at == 2
 }
+
+fn App.title(self) -> Text { "{@recital().from.name} to {@recital().to.name}" }
+
+// Drives this many trips without a fault, and returns their titles.
+fn App.drive_faultlessly(edit self, count: Size) -> List<Text> {
+  List.filled_by(count, _ => {
+    @start_trip()
+    title = @title()
+    @take_the_best_way()
+    @end_trip()
+    title
+  })
+}
+
+// Returns how many trips her progress says that she knows, and how many the town has.
+fn App.knowledge(self) -> (Int, Int) {
+  progress = Progress(@town, @logbook.trips())
+  (progress.known, progress.trips_in_town)
+}
+
+test "twelve faultless trips in Saltmarket are all different, and then the longest is set" (
+  seed: Int,
+) {
+  var app = App(street_file.parse(saltmarket), seed)
+  expect Set.of(app.drive_faultlessly(12)).size == 12 and app.knowledge() == (12, 12)
+  app.start_trip()
+  expect app.title() is "Station to Ferry" | "Ferry to Station"
+}
+
+test "she goes on to the other trips from her logbook, and then to those of a new landmark" (
+  seed: Int,
+  later_seed: Int,
+) {
+  town = street_file.parse(saltmarket)
+  var app = App(town, seed)
+  first_five = app.drive_faultlessly(5)
+  app = app.restarted_in(town, later_seed)
+  expect Set.of(first_five + app.drive_faultlessly(7)).size == 12
+
+  grown = street_file.parse("{saltmarket}landmark Zoo: h\nlandmark Bus Stop: a")
+  app = app.restarted_in(grown, later_seed)
+  expect app.knowledge() == (12, 20)
+  expect app.drive_faultlessly(8).all(title => title.contains("Zoo"))
+  expect app.knowledge() == (20, 20)
+}
+
+const squareham = """
+  town: Squareham
+  junction a: 0 0
+  junction b: 200 0
+  junction c: 200 200
+  junction d: 0 250
+  street High Street: a b
+  street Mill Lane: b c
+  street Kiln Hill: a d
+  street Park Road: d c
+  landmark Station: a
+  landmark Mill: b
+  landmark Ferry: c
+  """
+
+const station = 0
+const mill = 1
+const ferry = 2
+
+// Starts the trip between these two of the town's landmarks, with no van.
+fn App.start_between(edit self, from: Size, to: Size) {
+  @screen = :reciting(Recital(@town, @town.landmarks[from], @town.landmarks[to]))
+}
+
+// She has driven these trips faultlessly, and then slipped at b from the Station to the Ferry.
+fn after_a_slip_at_b(seed: Int, known: [(Int, Int)]) -> App {
+  var app = App(street_file.parse(squareham), seed)
+  for (from, to) in known {
+    app.start_between(from, to)
+    app.take_the_best_way()
+    app.end_trip()
+  }
+
+  app.start_between(station, ferry)
+  for typed in ["east High Street", "right Mill Lane", "left Mill Lane"] { app.say(typed) }
+  app.end_trip()
+  app.restarted_in(app.town, seed)
+}
+
+test "of the trips that she doesn't know, a new one through a weak junction comes first" (
+  seed: Int,
+) {
+  var app = after_a_slip_at_b(seed, [(station, mill), (mill, station), (ferry, station)])
+  expect app.drive_faultlessly(1) == ["Mill to Ferry"]
+}
+
+test "the only trip that she doesn't know isn't repeated at once, but comes after one other" (
+  seed: Int,
+) {
+  var app = after_a_slip_at_b(seed, [
+    (station, mill),
+    (mill, station),
+    (ferry, station),
+    (mill, ferry),
+    (ferry, mill),
+  ])
+
+  titles = app.drive_faultlessly(2)
+  expect titles[0] is "Mill to Station" | "Mill to Ferry" | "Ferry to Station"
+  expect titles[1] == "Station to Ferry"
+}
+
+test "a weak junction is mended before a trip that she doesn't know and that misses it" (
+  seed: Int,
+) {
+  var app =
+    after_a_slip_at_b(seed, [(station, mill), (mill, station), (ferry, station), (mill, ferry)])
+
+  titles = app.drive_faultlessly(3)
+  expect titles[0] == "Station to Ferry"
+  expect titles[1] is "Mill to Station" | "Mill to Ferry" | "Ferry to Station"
+  expect titles[2] == "Ferry to Mill"
+}

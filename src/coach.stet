@@ -117,6 +117,8 @@ pub fn Coach.weakest_first(self) -> List<JunctionId> {
 
 fn Coach.has_just_set(self, ends: Ends) -> Bool { @last_fare?.ends() == ends }
 
+fn Coach.is_to_learn(self, ends: Ends) -> Bool { not @known.has(ends) and not @has_just_set(ends) }
+
 // The options are shuffled, so that chance chooses among trips that are equally good.
 pub fn Coach.next_fare(edit self, town: Frozen<Town>, edit rng: Rng) -> Fare {
   claim @last_fare == result and identical(@weakness, old @weakness)
@@ -169,8 +171,23 @@ spec fn Coach.passes_owed_on(self, trip: Candidate) -> Int {
   trip.junctions.sum(at => @passes_owed(at))
 }
 
-// Prefers a trip whose shortest route has a weak junction, then one that she hasn't just driven,
-// then the one with the most weakness, and then one that's long enough to be worth reciting.
+spec fn Coach.knows(self, trip: Candidate) -> Bool {
+  @known.has((trip.fare.from.at, trip.fare.to.at))
+}
+
+// There's a trip that she doesn't know, besides the one that she has just driven.
+spec fn Coach.has_more_to_learn(self, options: [Candidate]) -> Bool {
+  any trip in options { not @knows(trip) and not @is_repeat(trip) }
+}
+
+// `other` has to wait, because she knows it and doesn't know `best`.
+spec fn Coach.must_wait(self, other: Candidate, best: Candidate, options: [Candidate]) -> Bool {
+  @has_more_to_learn(options) and @knows(other) and not @knows(best)
+}
+
+// Prefers a trip whose shortest route has a weak junction, then one that she doesn't know while she
+// has more to learn, then one that she hasn't just driven, then the one with the most weakness, and
+// then one that's long enough to be worth reciting.
 fn Coach.best_of(self, options: [Candidate]) -> Candidate? {
   claim (result is none) == options.is_empty()
   claim if result is some(best) { options.has(best) }
@@ -182,24 +199,35 @@ fn Coach.best_of(self, options: [Candidate]) -> Candidate? {
     }
   }
 
+  // While she has more to learn, she's set a trip that she knows only for a weak junction, and only
+  // if no trip that she doesn't know goes through one.
+  claim if result is some(best) and @knows(best) and @has_more_to_learn(options) {
+    @is_practice(best) and every other in options { @knows(other) or not @is_practice(other) }
+  }
+
   // A trip is repeated only if no other would do.
   claim if result is some(best) and @is_repeat(best) {
     every other in options {
-      @is_repeat(other) or (@is_practice(best) and not @is_practice(other))
+      @is_repeat(other)
+        or (@is_practice(best) and (not @is_practice(other) or @must_wait(other, best, options)))
     }
   }
 
-  // No new trip has more weakness.
+  // No new trip has more weakness, unless it has to wait.
   claim if result is some(best) {
     every other in options {
-      @is_repeat(other) or @passes_owed_on(other) <= @passes_owed_on(best)
+      @is_repeat(other)
+        or @must_wait(other, best, options)
+        or @passes_owed_on(other) <= @passes_owed_on(best)
     }
   }
 
+  is_learning = options.any(trip => @is_to_learn(trip.fare.ends()))
   options.max_by(trip => {
     practice = trip.junctions.sum(at => @weakness.get(at) else 0)
     (
       practice > 0,
+      is_learning and not @known.has(trip.fare.ends()),
       not @has_just_set(trip.fare.ends()),
       practice,
       trip.junctions.size >= worthwhile_roads,

@@ -197,6 +197,78 @@ test "trip after trip, the choice follows the rules" (seed: u32, lessons: Lesson
   }
 }
 
+// Returns each trip in town, and the junctions that its shown route drives on from.
+fn all_trips(town: Frozen<Town>) -> Map<Ends, List<JunctionId>> {
+  var trips = Map<Ends, List<JunctionId>>()
+  for to in town.landmarks {
+    guide = Guide.find(town, to.at, []) else panic("a trap")
+    for from in town.landmarks {
+      route = [from.at] + guide.shortest_way(Position { at: from.at })
+      if from.at != to.at { trips[(from.at, to.at)] = route[..route.size - 1] }
+    }
+  }
+
+  trips
+}
+
+// A slow model of a learner's record, and of the trips that she may be set.
+type Pupil { trips: Map<Ends, List<JunctionId>>, known: Set<Ends>, last: Ends? = none }
+
+// Keeps the trips that pass the test, unless none does.
+fn preferring(trips: [Ends], is_better: fn(Ends) -> Bool) -> List<Ends> {
+  if trips.any(is_better) { trips.filter(is_better) } else { copy trips }
+}
+
+fn Pupil.has_more_to_learn(self) -> Bool {
+  @trips.keys().any(ends => not @known.has(ends) and @last != ends)
+}
+
+// Returns the trips that the rules allow in a town of any size.
+fn Pupil.allowed(self, weakness: Map<JunctionId, Weakness>) -> List<Ends> {
+  practice = preferring(@trips.keys(), ends => @trips[ends].any(at => weakness.has(at)))
+  if not @has_more_to_learn() { return practice }
+  preferring(preferring(practice, ends => not @known.has(ends)), ends => @last != ends)
+}
+
+// Returns the best of those, which is what she's set in a town of eight landmarks or fewer.
+fn Pupil.best(self, weakness: Map<JunctionId, Weakness>) -> List<Ends> {
+  fresh = preferring(@allowed(weakness), ends => @last != ends)
+  owed = Map.of(fresh, ends => (ends, @trips[ends].sum(at => weakness.get(at) else 0)))
+  most = owed.values().max()
+  preferring(fresh.filter(ends => owed[ends] == most), ends => @trips[ends].size >= 4)
+}
+
+fn Pupil.drive(edit self, edit coach: Coach, ends: Ends, slip: JunctionId?) {
+  coach.record(Set.of(@trips[ends]), if slip is some(at) { Set.of([at]) } else { Set() })
+  coach.record_attempt(ends, slip is none)
+  if slip is none { @known.add(ends) } else { @known.swap_remove(ends) }
+  @last = ends
+}
+
+// A pupil who knows all but this many of the town's trips.
+fn pupil_in(town: Frozen<Town>, unknown_count: Size, edit rng: Rng) -> Pupil {
+  trips = all_trips(town)
+  Pupil { known: Set.of(rng.sample(trips.keys(), max(trips.size - unknown_count, 0))), trips }
+}
+
+// Where she slips on each of several trips, if she does.
+type Slips = List<u8?> where it.size <= 12
+
+test "whatever she knows, the choice in a small town is the slow model's" (
+  seed: u32,
+  unknown_count: u8,
+  slips: Slips,
+) {
+  town = Frozen.of(invent.town_from(seed))
+  var rng = random.new(seed), pupil = pupil_in(town, unknown_count % 12, edit rng)
+  var coach = Coach(known: pupil.known)
+  for slip in slips {
+    ends = coach.next_fare(town, edit rng).ends()
+    expect pupil.best(coach.weakness).has(ends)
+    pupil.drive(edit coach, ends, slip.map(at => JunctionId(Int(at) % town.junctions.size)))
+  }
+}
+
 // An invented town has dead ends, signs and many routes of equal length. This one also has a road
 // of shops, which fill the shortlist for a slip in the yard at its far end.
 fn town_with_many_landmarks(seed: u32) -> Frozen<Town> {
@@ -212,16 +284,7 @@ fn town_with_many_landmarks(seed: u32) -> Frozen<Town> {
 }
 
 fn junctions_on_some_trip(town: Frozen<Town>) -> Set<JunctionId> {
-  var junctions = Set<JunctionId>()
-  for to in town.landmarks {
-    guide = Guide.find(town, to.at, []) else panic("a trap")
-    for from in town.landmarks {
-      route = [from.at] + guide.shortest_way(Position { at: from.at })
-      junctions.extend(route[..route.size - 1])
-    }
-  }
-
-  junctions
+  Set.of(all_trips(town).values().flat_map(junctions => copy junctions))
 }
 
 test "in a large town, a trip goes through a weak junction exactly if any trip can" (
