@@ -441,3 +441,15 @@ test "a weak junction is mended before a trip that she doesn't know and that mis
   expect titles[1] is "Mill to Station" | "Mill to Ferry" | "Ferry to Station"
   expect titles[2] == "Ferry to Mill"
 }
+
+test "with twelve landmarks, her first 132 faultless trips all differ, whenever she restarts" (
+  seed: Int,
+  before_restart: u8,
+) {
+  town = street_file.parse(models.straight_street(12))
+  var app = App(town, seed)
+  first = app.drive_faultlessly(min(Int(before_restart), 132))
+  app = app.restarted_in(town, seed)
+  expect Set.of(first + app.drive_faultlessly(132 - first.size)).size == 132
+  expect app.knowledge() == (132, 132)
+}

@@ -129,6 +129,10 @@ pub fn Coach.next_fare(edit self, town: Frozen<Town>, edit rng: Rng) -> Fare {
     options = candidates(town, @shortlist(town, edit rng))
   }
 
+  if @missing_trip(town, options, edit rng) is some(fare) {
+    options.append(candidates(town, [fare.from, fare.to]))
+  }
+
   rng.shuffle(edit options)
   best = @best_of(options) else panic("a town has landmarks at two junctions")
   @last_fare = best.fare
@@ -137,6 +141,23 @@ pub fn Coach.next_fare(edit self, town: Frozen<Town>, edit rng: Rng) -> Fare {
 
 fn Coach.misses_every_weak_junction(self, options: [Candidate]) -> Bool {
   not @weakness.is_empty() and not options.any(trip => trip.junctions.any(at => @weakness.has(at)))
+}
+
+// A shortlist can miss all that she has left to learn. This returns such a trip if it does.
+fn Coach.missing_trip(self, town: Town, options: [Candidate], edit rng: Rng) -> Fare? {
+  if options.any(trip => @is_to_learn(trip.fare.ends())) { return none }
+  @first_to_learn(@nearest_first(town, edit rng))
+}
+
+// This passes over no more trips than she knows, and one more, however many landmarks there are.
+fn Coach.first_to_learn(self, landmarks: [Landmark]) -> Fare? {
+  for to in landmarks {
+    for from in landmarks {
+      if from.at != to.at and @is_to_learn((from.at, to.at)) { return Fare { from, to } }
+    }
+  }
+
+  none
 }
 
 // Returns every trip between two of the landmarks.
@@ -240,22 +261,28 @@ fn Coach.junction_to_practise(self) -> JunctionId? {
   @weakest_first().first_where(at => @trips_through?.has(at) else true)
 }
 
+// Returns one landmark for each junction that has any. Those nearest to the junction to practise
+// come first, and otherwise the order is random.
+fn Coach.nearest_first(self, town: Town, edit rng: Rng) -> List<Landmark> {
+  shuffled = rng.sample(town.landmarks, town.landmarks.size)
+  var landmarks = Map.of(shuffled, landmark => (landmark.at, copy landmark)).values()
+  if @junction_to_practise() is some(at) {
+    centre = town.junctions[at].point
+    landmarks.sort_by(landmark => town.junctions[landmark.at].point.metres_to(centre))
+  }
+
+  landmarks
+}
+
 // Returns the landmarks that are nearest to the junction to practise, and those of a trip through
 // it if one is known. The last trip's are always there, since it's likely to pass where she
 // slipped.
 fn Coach.shortlist(self, town: Town, edit rng: Rng) -> List<Landmark> {
   claim if @last_fare is some(fare) { result.has(fare.from) and result.has(fare.to) }
 
-  shuffled = rng.sample(town.landmarks, town.landmarks.size)
-  var landmarks = Map.of(shuffled, landmark => (landmark.at, copy landmark)).values()
-  weak = @junction_to_practise()
-  if weak is some(at) {
-    centre = town.junctions[at].point
-    landmarks.sort_by(landmark => town.junctions[landmark.at].point.metres_to(centre))
-  }
-
+  var landmarks = @nearest_first(town, edit rng)
   landmarks.truncate(shortlist_size)
-  if weak is some(at) and @trips_through is some(trips) {
+  if @junction_to_practise() is some(at) and @trips_through is some(trips) {
     (from, to) = trips[at]
     for landmark in [from, to] { landmarks.push_unique(landmark) }
   }

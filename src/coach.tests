@@ -10,15 +10,8 @@ fn junctions_on(town: Frozen<Town>, fare: Fare) -> List<JunctionId> {
   ([fare.from.at] + trip.shortest_route()).filter(at => at != fare.to.at)
 }
 
-// One street, with a landmark at each of its junctions.
 fn ribbon(length: Int) -> Frozen<Town> {
-  var text = ""
-  for i in 0..length {
-    text.add("junction j{i}: {i * 100} 0\nlandmark Stop {i}: j{i}\n")
-    if i > 0 { text.add("street Long Road: j{i - 1} j{i}\n") }
-  }
-
-  Frozen.of(street_file.parse(text))
+  Frozen.of(street_file.parse(models.straight_street(length)))
 }
 
 test "a slip takes two clean passes to mend, and a pass with a slip isn't clean" {
@@ -329,4 +322,10 @@ test "a trip is found for a weak junction that no landmark near it leads through
   var coach = Coach(), rng = random.new(seed)
   coach.record(Set(), Set.of([middle_of_bypass]))
   expect junctions_on(town, coach.next_fare(town, edit rng)).has(middle_of_bypass)
+}
+
+test "the last trip that she doesn't know is found among many landmarks" (seed: Int) {
+  town = ribbon(40)
+  var rng = random.new(seed), pupil = pupil_in(town, 1, edit rng), coach = Coach(known: pupil.known)
+  expect not pupil.known.has(coach.next_fare(town, edit rng).ends())
 }

@@ -5,6 +5,7 @@ import server/scenarios {
 }
 import ./invent
 import ./main
+import ./models
 
 const squareham = """
   town: Squareham
@@ -385,5 +386,31 @@ test "whatever fails, a trip whose review she saw with no warning is kept once" 
 
     scenarios.power_loss()
     expect seen <= logged_trips().size <= 2
+  })
+}
+
+// Drives the next trip along Long Road without a fault, and returns the numbers of its stops.
+fn Running.drive_between_stops(self) -> (Int, Int) {
+  @press("\r", "Call each turn.")
+  words = @screen().words().map(word => "{word}")
+  arrow = words.find("→") else panic("the trip has no title")
+  from = words[arrow - 1].to_int() else panic("it isn't from a stop")
+  to = words[arrow + 2].to_int() else panic("it isn't to a stop")
+  direction = if from < to { "east" } else { "west" }
+  rest = if (from - to).abs() > 1 { "stop\r" } else { "" }
+  @press("{direction} Long Road\r{rest}\r", "Route accepted. No extra distance.")
+  (from, to)
+}
+
+test "from one evening to the next, she's set every trip once before any again" with scenarios {
+  in_scene(() => {
+    write_file("long", models.straight_street(4))
+    var driven = Set<(Int, Int)>()
+    for count in [5, 6, 1] {
+      program = start("long --log ann")
+      for _ in 0..count { expect driven.add(program.drive_between_stops()) }
+      expect program.progress()[1] == "Knows {driven.size} of 12 trips"
+      program.quit()
+    }
   })
 }

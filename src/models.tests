@@ -39,6 +39,17 @@ pub fn drivable_tangle(seed: u32, width: Int = 100) -> Town {
   }
 }
 
+// Returns the street file of one two-way street, with a landmark at each of its junctions.
+pub fn straight_street(length: Int) -> Text {
+  var text = "town: Longton\n"
+  for i in 0..length {
+    text.add("junction j{i}: {i * 100} 0\nlandmark Stop {i}: j{i}\n")
+    if i > 0 { text.add("street Long Road: j{i - 1} j{i}\n") }
+  }
+
+  text
+}
+
 // Returns the route's length, or none if it isn't connected or disobeys a sign.
 pub fn legal_length(town: Town, route: [JunctionId]) -> Int? {
   var metres = 0
