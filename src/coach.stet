@@ -1,7 +1,8 @@
 // Remembers a learner's weak junctions, and sets trips that go through them.
+import bitset { BitSet }
 import random { Rng }
 import ./guide { Guide }
-import ./moves
+import ./survey { Survey }
 import ./town { JunctionId, Landmark, Position, Town }
 
 // How many more times she has to get through a junction cleanly before it's no longer weak.
@@ -26,6 +27,8 @@ pub type Coach {
   // A trip through each junction that has one. This takes a search for every landmark in town, so
   // it's none until a shortlist has missed all of her weak junctions.
   trips_through: Frozen<Map<JunctionId, (Landmark, Landmark)>>? = none,
+  // The trips that this looks for are those that she has yet to learn.
+  survey: Frozen<Survey> = Frozen.of(Survey()),
 }
 
 const passes_per_slip = 2
@@ -100,6 +103,7 @@ pub fn Coach.record_attempt(edit self, ends: Ends, is_faultless: Bool) {
     _ = @known.edit_value(known => known.add(ends))
   } else if @known.has(ends) {
     _ = @known.edit_value(known => known.swap_remove(ends))
+    @survey.edit_value(survey => survey.forget(ends.1))
   }
 }
 
@@ -125,7 +129,7 @@ pub fn Coach.next_fare(edit self, town: Frozen<Town>, edit rng: Rng) -> Fare {
 
   var options = candidates(town, @shortlist(town, edit rng))
   if @trips_through is none and @misses_every_weak_junction(options) {
-    @trips_through = Frozen.of(moves.trips_through(town))
+    @trips_through = Frozen.of(@survey.edit_value(survey => survey.trips_through(town)))
     options = candidates(town, @shortlist(town, edit rng))
   }
 
@@ -143,10 +147,31 @@ fn Coach.misses_every_weak_junction(self, options: [Candidate]) -> Bool {
   not @weakness.is_empty() and not options.any(trip => trip.junctions.any(at => @weakness.has(at)))
 }
 
-// A shortlist can miss all that she has left to learn. This returns such a trip if it does.
-fn Coach.missing_trip(self, town: Town, options: [Candidate], edit rng: Rng) -> Fare? {
-  if options.any(trip => @is_to_learn(trip.fare.ends())) { return none }
-  @first_to_learn(@nearest_first(town, edit rng))
+// A shortlist can miss all that she has left to learn, or all of that which goes through a weak
+// junction. This returns such a trip if it does.
+fn Coach.missing_trip(edit self, town: Town, options: [Candidate], edit rng: Rng) -> Fare? {
+  weak = BitSet.of(@weakness.keys())
+  practice =
+    options.filter(trip => trip.junctions.any(at => weak.has(at))).map(trip => copy trip.fare)
+  if practice.any(fare => @is_to_learn(fare.ends())) { return none }
+  if practice.is_empty() and options.any(trip => @is_to_learn(trip.fare.ends())) { return none }
+
+  landmarks = @nearest_first(town, edit rng)
+  fallback = try @first_to_learn(landmarks)
+
+  // By now the options go through a weak junction if any trip does.
+  if practice.is_empty() { return fallback }
+
+  // Other trips to the same places are likely to go the same way.
+  likeliest_first = practice.map(fare => copy fare.to) + landmarks
+  var survey = copy @survey.value
+  found = survey.find_trip(town, likeliest_first, weak, (from, to) => @is_to_learn((from, to)))
+
+  // Her last trip was left out, and she may still have it to learn.
+  if @last_fare is some(last) { survey.forget(last.to.at) }
+  @survey = Frozen.of(survey)
+  (from, to) = found else return fallback
+  Fare { from, to }
 }
 
 // This passes over no more trips than she knows, and one more, however many landmarks there are.

@@ -312,7 +312,8 @@ test "the search of the whole town agrees with the route that each trip shows" (
     town_with_many_landmarks(seed)
   }
 
-  trips = moves.trips_through(town)
+  var survey = Survey()
+  trips = survey.trips_through(town)
   expect Set.of(trips.keys()) == junctions_on_some_trip(town)
   for at, (from, to) in trips { expect junctions_on(town, Fare { from, to }).has(at) }
 }
@@ -328,4 +329,53 @@ test "the last trip that she doesn't know is found among many landmarks" (seed: 
   town = ribbon(40)
   var rng = random.new(seed), pupil = pupil_in(town, 1, edit rng), coach = Coach(known: pupil.known)
   expect not pupil.known.has(coach.next_fare(town, edit rng).ends())
+}
+
+test "whatever she knows, the choice in a large town is one that the slow model allows" (
+  seed: u32,
+  unknown_count: u8,
+  slips: Slips,
+) {
+  town = town_with_many_landmarks(seed)
+  var rng = random.new(seed), pupil = pupil_in(town, unknown_count % 24, edit rng)
+  var coach = Coach(known: pupil.known)
+  for slip in slips {
+    ends = coach.next_fare(town, edit rng).ends()
+    expect pupil.allowed(coach.weakness).has(ends)
+    pupil.drive(edit coach, ends, slip.map(at => JunctionId(Int(at) % town.junctions.size)))
+  }
+}
+
+// She knows every trip along a ribbon of 40 but these, and junction 5 needs many passes.
+fn coach_on_ribbon(town: Frozen<Town>, unknown: [Ends]) -> Coach {
+  Coach(
+    Map.of_pairs([(JunctionId(5), Weakness(99))]),
+    Set.of(all_trips(town).keys()).difference(Set.of(unknown)),
+  )
+}
+
+test "a trip that she doesn't know is found through a weak junction, far from both its ends" (
+  seed: Int,
+) {
+  town = ribbon(40)
+  var coach = coach_on_ribbon(town, [(0, 35), (20, 30), (3, 2)]), rng = random.new(seed)
+  expect coach.next_fare(town, edit rng).ends() == (0, 35)
+}
+
+test "so is one that she slips on after the town was searched" (seed: Int) {
+  town = ribbon(40)
+  var coach = coach_on_ribbon(town, [(20, 30)]), rng = random.new(seed)
+  expect junctions_on(town, coach.next_fare(town, edit rng)).has(5)
+  coach.record_attempt((0, 35), is_faultless: false)
+  expect coach.next_fare(town, edit rng).ends() == (0, 35)
+}
+
+test "and one that she had just driven when the town was searched" (seed: Int) {
+  town = ribbon(40)
+  var coach = coach_on_ribbon(town, [(0, 35), (2, 3), (3, 2)]), rng = random.new(seed)
+  for _ in 0..2 { expect coach.next_fare(town, edit rng).ends() == (0, 35) }
+  coach.clear(5)
+  expect coach.next_fare(town, edit rng).ends() is (2, 3) | (3, 2)
+  coach.record(Set(), Set.of([5]))
+  expect coach.next_fare(town, edit rng).ends() == (0, 35)
 }

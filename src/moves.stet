@@ -65,30 +65,29 @@ pub fn distances_to(
   distances
 }
 
-// Returns the ends of a trip through each junction that any trip's shortest route drives on from.
-// The town mustn't have a trap. A Guide for each landmark would say the same, but far more slowly.
-pub fn trips_through(town: Town) -> Map<JunctionId, (Landmark, Landmark)> {
-  moves = MoveGraph.new(town, (_, _) => true)
-  backwards = moves.network.reversed()
-  var trips = Map<JunctionId, (Landmark, Landmark)>()
-  for to in town.landmarks {
-    // allow(slow-guard): one pass over the arrivals is nothing beside the search.
-    paths = backwards.shortest_paths(moves.nodes_at(to.at), moves.costs)
+// Follows the shown routes of many trips, in a town with no trap. A Guide for each destination
+// would say the same, but far more slowly.
+pub type Router { moves: MoveGraph, backwards: graph.Network }
 
-    // Once two routes to the same place have met, they go on together.
-    var is_followed = List.filled(moves.positions.size, false)
-    for from in town.landmarks {
-      var node = from.at
-      while moves.positions[node].at != to.at and not is_followed[node] {
-        is_followed[node] = true
-        at = moves.positions[node].at
-        if not trips.has(at) { trips[at] = (from, to) }
-        node = moves.next_node(paths, node)
-      }
+pub fn Router.new(town: Town) -> Router {
+  moves = MoveGraph.new(town, (_, _) => true)
+  Router { backwards: moves.network.reversed(), moves }
+}
+
+// Calls `visit` with each junction that a route to `to` drives on from, and that route's start.
+// Once two routes have met they go on together, so only the earlier start is given.
+pub fn Router.follow(self, starts: [Landmark], to: JunctionId, visit: fn(JunctionId, Landmark)) {
+  // allow(slow-guard): one pass over the arrivals is nothing beside the search.
+  paths = @backwards.shortest_paths(@moves.nodes_at(to), @moves.costs)
+  var is_followed = List.filled(@moves.positions.size, false)
+  for from in starts {
+    var node = from.at
+    while @moves.positions[node].at != to and not is_followed[node] {
+      is_followed[node] = true
+      visit(@moves.positions[node].at, from)
+      node = @moves.next_node(paths, node)
     }
   }
-
-  trips
 }
 
 // Where several roads are equally good, this takes the junction's first, as `Guide.next_step` does.
