@@ -1,6 +1,6 @@
 // Types into the built program, PROGRAM, on a terminal of its own. It drives whole trips by the
 // hints, in an invented town and in a street file of 10,000 junctions, with a logbook of 10,000
-// trips.
+// trips, and then with 1,000 landmarks.
 import exec
 import io
 import net
@@ -89,6 +89,18 @@ fn large_town() -> Text {
   text
 }
 
+// These bring the large town's landmarks to 1,000.
+fn more_landmarks() -> Text {
+  var text = ""
+  for x in 0..large_town_side {
+    for i in 1..10 {
+      text.add("landmark Shop {x} by {i}: {x},{(x * 37 + i * 10) % large_town_side}\n")
+    }
+  }
+
+  text
+}
+
 fn write_long_logbook(path: Path) {
   var (file, logbook) = logbook_file.open(path, :street_file("Gridley"))
   for i in 0..past_trips {
@@ -123,4 +135,7 @@ fn main() {
   for evening in 0..2 {
     play("{program} large.streets --log large.log", past_trips + 3 * evening)
   }
+
+  io.save("large.streets", large_town() + more_landmarks())
+  play("{program} large.streets --log large.log", past_trips + 6)
 }
