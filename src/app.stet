@@ -1,7 +1,7 @@
 // The whole program's state, and the moves between its screens. It knows nothing about keys.
 import random { Rng }
 import ./calls { StreetIndex }
-import ./coach { Coach }
+import ./coach { Coach, Ends }
 import ./guide
 import ./logbook { Entry, Logbook, PastTrip }
 import ./progress { Progress }
@@ -83,6 +83,18 @@ pub fn App.end_trip(edit self) {
       if guide.drives_on_from(recital.trip.start, recital.trip.shortest_route(), at) {
         @coach.passes_owed(at) == max((old @coach).passes_owed(at) - 1, 0)
       }
+    }
+  }
+
+  // She then knows this trip exactly if she arrived with no slip, and the others as she did.
+  claim if old @screen is :reciting(recital) {
+    every ends: Ends {
+      @coach.known.has(ends)
+        == if ends == (recital.from.at, recital.to.at) {
+          recital.trip.has_arrived() and recital.slips.is_empty()
+        } else {
+          (old @coach).known.has(ends)
+        }
     }
   }
 

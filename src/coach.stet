@@ -99,6 +99,10 @@ pub fn Coach.record(edit self, passed: Set<JunctionId>, slips: Set<JunctionId>) 
 }
 
 pub fn Coach.record_attempt(edit self, ends: Ends, is_faultless: Bool) {
+  claim every other: Ends {
+    @known.has(other) == if other == ends { is_faultless } else { (old @known).has(other) }
+  }
+
   if is_faultless {
     _ = @known.edit_value(known => known.add(ends))
   } else if @known.has(ends) {
@@ -123,9 +127,25 @@ fn Coach.has_just_set(self, ends: Ends) -> Bool { @last_fare?.ends() == ends }
 
 fn Coach.is_to_learn(self, ends: Ends) -> Bool { not @known.has(ends) and not @has_just_set(ends) }
 
+spec fn Coach.has_more_to_learn_among(self, landmarks: [Landmark]) -> Bool {
+  any from in landmarks {
+    any to in landmarks {
+      from.at != to.at
+        and not @known.has((from.at, to.at))
+        and not (@last_fare is some(last) and (last.from.at, last.to.at) == (from.at, to.at))
+    }
+  }
+}
+
 // The options are shuffled, so that chance chooses among trips that are equally good.
 pub fn Coach.next_fare(edit self, town: Frozen<Town>, edit rng: Rng) -> Fare {
   claim @last_fare == result and identical(@weakness, old @weakness)
+  claim identical(@known, old @known)
+
+  // With no weak junction, nothing that she knows comes round again while she has more to learn.
+  claim if @weakness.is_empty() and (old self).has_more_to_learn_among(town.landmarks) {
+    not @known.has((result.from.at, result.to.at))
+  }
 
   var options = candidates(town, @shortlist(town, edit rng))
   if @trips_through is none and @misses_every_weak_junction(options) {
@@ -176,6 +196,9 @@ fn Coach.missing_trip(edit self, town: Town, options: [Candidate], edit rng: Rng
 
 // This passes over no more trips than she knows, and one more, however many landmarks there are.
 fn Coach.first_to_learn(self, landmarks: [Landmark]) -> Fare? {
+  claim (result is not none) == @has_more_to_learn_among(landmarks)
+  claim if result is some(fare) { fare.from.at != fare.to.at and @is_to_learn(fare.ends()) }
+
   for to in landmarks {
     for from in landmarks {
       if from.at != to.at and @is_to_learn((from.at, to.at)) { return Fare { from, to } }
@@ -187,6 +210,12 @@ fn Coach.first_to_learn(self, landmarks: [Landmark]) -> Fare? {
 
 // Returns every trip between two of the landmarks.
 fn candidates(town: Frozen<Town>, landmarks: [Landmark]) -> List<Candidate> {
+  claim every to in landmarks {
+    every from in landmarks {
+      from.at == to.at or any trip in result { trip.fare == Fare { from, to } }
+    }
+  }
+
   var options = List<Candidate>()
   for to in landmarks {
     guide = Guide.find(town, to.at, []) else panic("a town with a trap is never loaded")
@@ -289,7 +318,16 @@ fn Coach.junction_to_practise(self) -> JunctionId? {
 // Returns one landmark for each junction that has any. Those nearest to the junction to practise
 // come first, and otherwise the order is random.
 fn Coach.nearest_first(self, town: Town, edit rng: Rng) -> List<Landmark> {
-  shuffled = rng.sample(town.landmarks, town.landmarks.size)
+  claim every landmark in town.landmarks {
+    any listed in result { listed.at == landmark.at }
+  }
+
+  // Sampling positions, which all differ, lets the proof see that none is left out.
+  count = town.landmarks.size
+  order = rng.sample(List.filled_by(count, i => i), count)
+  proof pigeonhole_in_range(order, i => i, 0, count)
+  shuffled = order.map(i => copy town.landmarks[i])
+  prove every i in 0..count { shuffled.has(town.landmarks[i]) }
   var landmarks = Map.of(shuffled, landmark => (landmark.at, copy landmark)).values()
   if @junction_to_practise() is some(at) {
     centre = town.junctions[at].point
