@@ -44,7 +44,7 @@
 - While there's a trip that she doesn't know, other than the one that she has just driven, the next trip is one that she doesn't know, however short it is and however many landmarks there are. The one exception is rule 7, when only trips that she knows go through a weak junction.
 - A trip isn't set twice running, unless it's the only one through a weak junction, or she has others to learn and it's the only one through a weak junction that she doesn't know. Trips between the same two junctions, in the same direction, are the same trip, whichever landmarks name them.
 - In a town with more than eight landmarks, the next trip is chosen among the eight nearest to the weakest junction, and the last trip's two. The first time that those miss every weak junction, the whole town is searched, which takes about 4 s for 1,000 landmarks among 10,000 junctions. From then on, junctions that are on no trip are passed over, and a trip through the weakest of the rest is always among the choices. So once she has no other trip to learn, a trip can still be repeated when one that wasn't among them would do.
-- If those choices have no new trip that she doesn't know, or none through a weak junction, one from elsewhere in town joins them.
+- If those choices have no new trip that she doesn't know, or none through a weak junction, one from elsewhere in town joins them. Finding one through a weak junction is usually quick. Finding that there's none can take the same 4 s, once in a run, unless the whole town has already been searched.
 - Street names that differ only in case, accents, punctuation, invisible characters or a usual abbreviation are the same street.
 - Where a street's name doesn't fit on the map, its last word is left out, unless that would make it another street's name.
 - On the study map, a weak junction's `!` never hides a `⊘`. It goes beside it, on the right if it can, and hides no other symbol. If there are symbols all round, it's left out until she zooms in.
