@@ -50,6 +50,22 @@ pub fn straight_street(length: Int) -> Text {
   text
 }
 
+// Returns the streets of a street file, with junctions `x,y` that are 100 m apart, and `0,0` in the
+// south-west. Each column is a two-way Avenue, and each row a two-way Street.
+pub fn grid(columns: Size, rows: Size) -> Text {
+  var text = ""
+  for x in 0..columns {
+    for y in 0..rows { text.add("junction {x},{y}: {x * 100} {y * 100}\n") }
+    text.add("street Avenue {x}: {List.filled_by(rows, y => "{x},{y}").join(" ")}\n")
+  }
+
+  for y in 0..rows {
+    text.add("street Street {y}: {List.filled_by(columns, x => "{x},{y}").join(" ")}\n")
+  }
+
+  text
+}
+
 // Returns the route's length, or none if it isn't connected or disobeys a sign.
 pub fn legal_length(town: Town, route: [JunctionId]) -> Int? {
   var metres = 0
