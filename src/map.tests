@@ -1,6 +1,8 @@
 import ./invent
 import ./models
+import ./pictures { Picture }
 import ./street_file
+import ./study { Study }
 import ./town { Point }
 
 const saltmarket: Str = embed "../towns/saltmarket.streets"
@@ -120,6 +122,92 @@ test "however narrow the map is, no street is labelled with the name of another"
     // Row 4 is halfway between the two streets.
     for i, label in labels {
       expect label != names.key(if i < 4 { lower } else { upper })
+    }
+  }
+}
+
+// On the smaller of these, junctions share cells, and roads lie on top of each other.
+const map_sizes: List<(Size, Size)> = [(6, 4), (9, 6), (14, 7), (24, 10), (38, 13), (80, 19)]
+
+// Returns the cell that's this far along the straight line from one cell to another.
+fn part_way(from: Cell, to: Cell, part: Int, whole: Int) -> Cell {
+  Cell {
+    column: from.column + (2 * (to.column - from.column) * part + whole).floor_div(2 * whole),
+    row: from.row + (2 * (to.row - from.row) * part + whole).floor_div(2 * whole),
+  }
+}
+
+// Checks that the overlay's line has no gap, and goes nowhere else. Its pins are taken off first.
+fn check_line(town: Town, area: Area, overlay: Overlay, columns: Size, rows: Size) {
+  picture = Picture(draw(town, area, Overlay { ..overlay, pins: [] }, columns, rows))
+  projection = Projection(area, columns, rows)
+  var allowed = Set<Cell>()
+  for leg in overlay.legs {
+    (from, to) = (
+      projection.cell(town.junctions[leg.from].point),
+      projection.cell(town.junctions[leg.to].point),
+    )
+    (across, down) = ((to.column - from.column).abs(), (to.row - from.row).abs())
+    steps = max(max(across, down), 1)
+    for step in 0..=steps {
+      // Between its ends, a slanted line may pass a cell to either side.
+      cell = part_way(from, to, step, steps)
+      sides: List<Int> = if across > 0 and down > 0 { [-1, 0, 1] } else { [0] }
+      near = sides.map(side => if across > down {
+        Cell { ..cell, row: cell.row + side }
+      } else {
+        Cell { ..cell, column: cell.column + side }
+      })
+
+      allowed.extend(near)
+      expect (if cell == from or cell == to { [cell] } else { near }).any(place => {
+        picture.has_line_at(place, overlay.leg_color)
+          or not (0 <= place.column < columns and 0 <= place.row < rows)
+      })
+    }
+  }
+
+  expect allowed.has_all(picture.picked_out(overlay.leg_color))
+}
+
+type Choices = List<u8> where it.size <= 12
+
+test "at any size, a route is drawn whole, over whatever shares its cells" (
+  seed: u32,
+  choices: Choices,
+) {
+  town = models.drivable_tangle(seed)
+  var route: List<JunctionId> = [0]
+  for choice in choices {
+    options = models.ways_on(town, route)
+    if not options.is_empty() { route.push(options[Int(choice) % options.size]) }
+  }
+
+  legs = List.filled_by(route.size - 1, i => Leg { from: route[i], to: route[i + 1] })
+  overlay = Overlay { legs, leg_color: :yellow, shows_only_legs: true }
+  for (columns, rows) in map_sizes { check_line(town, whole_town(town), overlay, columns, rows) }
+}
+
+// Returns the study map with each street chosen in turn, at each of the first three zooms.
+fn chosen_streets(town: Town) -> List<Study> {
+  var studies = List<Study>(), study = Study(town)
+  for _ in 0..3 {
+    for _ in town.street_names() {
+      study.step(town, [], :street, 1)
+      studies.push(study)
+    }
+
+    study.zoom_in()
+  }
+
+  studies
+}
+
+test "at any size and zoom, so is a chosen street" (seed: Int) {
+  town = models.tangle(seed)
+  for study in chosen_streets(town) {
+    for (columns, rows) in map_sizes {
+      check_line(town, study.area, study.overlay(town, []), columns, rows)
     }
   }
 }
