@@ -17,6 +17,7 @@
 11. Once I've seen a trip's review with no "Not saved", that trip is in my logbook exactly once, however the program ends.
 12. A file that's refused is never changed.
 13. If I never slip, I'm set every trip in town once before any comes round again, even if I quit and go on from my logbook.
+14. The review shows all of my route and all of the shortest.
 
 ## Other rules
 - A U-turn at a junction is legal unless it's banned.
@@ -47,6 +48,7 @@
 - If those choices have no new trip that she doesn't know, or none through a weak junction, one from elsewhere in town joins them. Finding one through a weak junction is usually quick. Finding that there's none can take the same 4 s, once in a run, unless the whole town has already been searched.
 - Street names that differ only in case, accents, punctuation, invisible characters or a usual abbreviation are the same street.
 - Where a street's name doesn't fit on the map, its last word is left out, unless that would make it another street's name.
+- Where junctions or roads share a cell, a route or a chosen street wins it, in its own colour and in heavy lines. Only a letter, its own name or a mark stands on it.
 - On the study map, a weak junction's `!` never hides a `⊘`. It goes beside it, on the right if it can, and hides no other symbol. If there are symbols all round, it's left out until she zooms in.
 - A street file needs landmarks at two junctions at least, and a street at every junction. Two junctions can be joined only once, and coordinates are whole metres within 10,000 km of the origin.
 - A town with a trap, such as a one-way street that leads nowhere, is refused, and the message names the place.

@@ -37,50 +37,27 @@ data Stroke { street: Text, from: Cell, to: Cell, style: Style, is_heavy: Bool, 
 pub fn draw(town: Town, area: Area, overlay: Overlay, columns: Size, rows: Size) -> Frame {
   projection = Projection(area, columns, rows)
   cells = town.junctions.map(junction => projection.cell(junction.point))
-  all_strokes = strokes(town, cells, overlay)
-    .filter(stroke => stroke.is_heavy or not (overlay.shows_only_legs and stroke.is_crowded()))
+  streets = street_strokes(town, cells, overlay.shows_only_legs)
+  legs = leg_strokes(town, cells, overlay)
   var sheet = Sheet(columns, rows), owners = Map<Text, Int>()
-  for stroke in all_strokes {
-    owner = owners.get_or_insert(stroke.street, owners.size)
-    sheet.line(stroke.from, stroke.to, Pen {
-      owner,
-      style: stroke.style,
-      is_heavy: stroke.is_heavy,
-    })
-  }
 
-  for stroke in all_strokes {
-    if stroke.has_arrow { draw_arrow(edit sheet, stroke) }
-  }
-
-  for stroke in all_strokes {
-    if stroke.is_crowded() { continue }
-    dot = if stroke.is_heavy { "●" } else { "•" }
-    style = if stroke.style == one_way_style { Style {} } else { stroke.style }
-    for cell in [stroke.from, stroke.to] { sheet.symbol(cell, dot, style) }
-  }
-
+  // The legs come after all of the streets' lines, arrows and dots, so that none can hide them.
+  draw_roads(edit sheet, streets, edit owners)
+  draw_roads(edit sheet, legs, edit owners)
   draw_pins(edit sheet, cells, overlay.pins)
   for van in overlay.vans { draw_van(edit sheet, cells[van.from], cells[van.to]) }
-  named = all_strokes.filter(stroke => stroke.is_heavy or not overlay.shows_only_legs)
+  named = if overlay.shows_only_legs { legs } else { streets + legs }
   draw_labels(edit sheet, town, cells, overlay.pins, named, owners)
   sheet.frame
 }
 
-// The overlay's legs come last, so that they're drawn on top.
-fn strokes(town: Town, cells: [Cell], overlay: Overlay) -> List<Stroke> {
+fn street_strokes(town: Town, cells: [Cell], is_faint: Bool) -> List<Stroke> {
   var result = List<Stroke>()
   for from, junction in town.junctions {
     for to, road in junction.roads {
       is_one_way = town.junctions[to].roads[from].is_no_entry
       if road.is_no_entry or (from > to and not is_one_way) { continue }
-      style = if overlay.shows_only_legs {
-        faint
-      } else if is_one_way {
-        one_way_style
-      } else {
-        Style {}
-      }
+      style = if is_faint { faint } else if is_one_way { one_way_style } else { Style {} }
 
       result.push(Stroke {
         street: road.street,
@@ -93,20 +70,43 @@ fn strokes(town: Town, cells: [Cell], overlay: Overlay) -> List<Stroke> {
     }
   }
 
-  for Leg { from, to } in overlay.legs {
-    street = town.junctions[from].roads[to].street
-    style = Style { color: overlay.leg_color, bold: true }
-    result.push(Stroke {
-      street,
-      from: cells[from],
-      to: cells[to],
-      style,
-      is_heavy: true,
-      has_arrow: true,
-    })
+  if is_faint { result.retain(stroke => not stroke.is_crowded()) }
+  result
+}
+
+fn leg_strokes(town: Town, cells: [Cell], overlay: Overlay) -> List<Stroke> {
+  overlay.legs.map(leg => Stroke {
+    street: town.junctions[leg.from].roads[leg.to].street,
+    from: cells[leg.from],
+    to: cells[leg.to],
+    style: Style { color: overlay.leg_color, bold: true },
+    is_heavy: true,
+    has_arrow: true,
+  })
+}
+
+fn draw_roads(edit sheet: Sheet, strokes: [Stroke], edit owners: Map<Text, Int>) {
+  // A leg within one cell has no direction, so it gives way to any line through that cell.
+  for stroke in strokes {
+    if stroke.is_leg_in_one_cell() { sheet.symbol(stroke.from, "●", stroke.style) }
   }
 
-  result
+  for stroke in strokes {
+    owner = owners.get_or_insert(stroke.street, owners.size)
+    pen = Pen { owner, style: stroke.style, is_heavy: stroke.is_heavy }
+    if not stroke.is_leg_in_one_cell() { sheet.line(stroke.from, stroke.to, pen) }
+  }
+
+  for stroke in strokes {
+    if stroke.has_arrow { draw_arrow(edit sheet, stroke) }
+  }
+
+  for stroke in strokes {
+    if stroke.is_crowded() { continue }
+    dot = if stroke.is_heavy { "●" } else { "•" }
+    style = if stroke.style == one_way_style { Style {} } else { stroke.style }
+    for cell in [stroke.from, stroke.to] { sheet.symbol(cell, dot, style) }
+  }
 }
 
 // Returns how many cells a stroke steps through.
@@ -116,6 +116,8 @@ fn Stroke.steps(self) -> Int {
 
 // There's no cell between its junctions, so dots for them would hide the road.
 fn Stroke.is_crowded(self) -> Bool { @steps() < 2 }
+
+fn Stroke.is_leg_in_one_cell(self) -> Bool { @is_heavy and @from == @to }
 
 fn Stroke.is_slanted(self) -> Bool { @from.column != @to.column and @from.row != @to.row }
 

@@ -3,7 +3,7 @@ import extra/tui { Frame, Style }
 import ./area { Cell }
 
 // A line belongs to a numbered owner, whose label may be written over it.
-type Content = empty | line(owner: Int, dots: u8) | symbol | label
+type Content = empty | line(owner: Int, dots: u8, is_heavy: Bool) | symbol | label
 
 pub type Sheet { pub readonly frame: Frame, contents: List<Content> }
 
@@ -39,7 +39,7 @@ pub fn Sheet.symbol_beside(edit self, cell: Cell, text: Str, style: Style) {
   if not @shows(cell) { return }
   for (across, down) in [(1, 0), (-1, 0), (1, -1), (-1, -1), (1, 1), (-1, 1), (0, -1), (0, 1)] {
     place = Cell { column: cell.column + across, row: cell.row + down }
-    if @index(place) is some(index) and @contents[index] is :empty | :line(_, _) {
+    if @index(place) is some(index) and @contents[index] is :empty | :line(_, _, _) {
       @symbol(place, text, style)
       return
     }
@@ -52,7 +52,7 @@ fn visible_range(a: Int, b: Int, size: Int) -> (Int, Int) {
 }
 
 pub fn Sheet.line(edit self, from: Cell, to: Cell, pen: Pen) {
-  content = Content.line(owner: pen.owner, dots: 0)
+  content = Content.line(owner: pen.owner, dots: 0, is_heavy: pen.is_heavy)
   if from.row == to.row {
     (first, end) = visible_range(from.column, to.column, @frame.columns)
     for column in first..end {
@@ -100,14 +100,15 @@ fn Sheet.dot(edit self, x: Int, y: Int, pen: Pen) {
   cell = Cell { column: x.floor_div(2), row: y.floor_div(4) }
   index = @index(cell) else return
   before: u8 = match @contents[index] {
-    :line(_, 0) => return  // A straight line isn't broken where a slanted one touches it.
-    :line(_, dots) => dots
+    :line(_, _, false) if pen.is_heavy => 0  // A heavy line has the cell to itself.
+    :line(_, 0, _) => return  // A straight line isn't broken where a slanted one touches it.
+    :line(_, dots, _) => dots
     else => 0
   }
 
   dots = before | braille_bits[x.floor_mod(2)][y.floor_mod(4)]
   char = Char.of(0x2800 + u32(dots)) else panic("Braille is in Unicode")
-  @put(cell, "{char}", pen.style, :line(owner: pen.owner, dots: dots))
+  @put(cell, "{char}", pen.style, :line(owner: pen.owner, dots: dots, is_heavy: pen.is_heavy))
 }
 
 // Writes the text at the first of these places where it fits. Returns false if there's none.
@@ -132,7 +133,7 @@ fn Sheet.has_room(self, start: Cell, width: Size, owner: Int?) -> Bool {
   for offset in 0..width {
     match @contents[@index(Cell { ..start, column: start.column + offset }) else return false] {
       :empty => {}
-      :line(lines_owner, _) if owner == lines_owner => {}
+      :line(lines_owner, _, _) if owner == lines_owner => {}
       else => return false
     }
   }
