@@ -1,7 +1,7 @@
 # Notes
 
 ## Open questions
-- Should a trip that she doesn't know come before her weak junctions? Sometimes only trips that she knows go through one, as when she has just got right the only trip that does, and it needs a second clean pass. She can't then have both. For now rule 7 wins, so she's set a trip that she knows, and the others wait until the mark is mended or cleared.
+None.
 
 ## Rules that must always hold
 1. If my route is connected and obeys the one-way streets and banned turns, it's accepted, however long it is.
