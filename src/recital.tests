@@ -302,3 +302,25 @@ test "a van blocks a gentle fork like any other turning" {
   expect recital.exchanges.map(exchange => exchange.tone) == [:accepted, :blocked, :blocked]
   expect recital.trip.route == [1] and recital.slips.is_empty()
 }
+
+test "so it does when a sign forbids the plain turning further on" {
+  town = Frozen.of(street_file.parse("""
+    junction a: 0 0
+    junction b: 200 0
+    junction c: 600 0
+    junction d: 600 150
+    street High Street: a b c
+    street Mill Lane: b d c
+    street Park Road: a d
+    no-turn: b c d
+    landmark Station: a
+    landmark Ferry: d
+    """))
+  var recital = Recital { ..Recital(town, town.landmarks[0], town.landmarks[1]), vans_due: [1] }
+  for typed in ["east high", "left mill", "left mill"] {
+    recital.call(calls.parse(typed, StreetIndex(town)))
+  }
+
+  expect recital.exchanges.map(exchange => exchange.tone) == [:accepted, :blocked, :blocked]
+  expect recital.trip.route == [1] and recital.slips.is_empty()
+}

@@ -576,3 +576,42 @@ test "a chosen street is picked out in every row of a crowded grid" {
   expect picture.picked_out(:green).all(cell => cell.column == top.column)
   expect cells_north_of(Cell { ..top, row: 19 }, 17).all(cell => picture.has_line_at(cell, :green))
 }
+
+// Mill Lane forks gently to the left at b, and comes back into High Street at c, by way of d.
+fn loop_town(mill_lane: Str) -> Text {
+  """
+    junction a: 0 0
+    junction b: 200 0
+    junction c: 600 0
+    junction d: 600 150
+    street High Street: a b c
+    {mill_lane}
+    landmark Station: a
+    landmark Ferry: d
+    """
+}
+
+test "a gentle fork is taken when a sign forbids the plain left turn further on" {
+  mill_lane = each("one-way Mill Lane: b d c", "street Mill Lane: b d c\nno-turn: b c d")
+  var learner = setting_off_in(loop_town(mill_lane))
+  expect learner.press("east High Street\rleft Mill Lane\r").contains("You've arrived")
+  review = learner.press("\r")
+  expect review.contains("Your route: 627 m") and review.contains("No extra distance.")
+  expect not review.contains("Practise")
+  expect halves(review).1.contains("east High Street, ahead Mill Lane")
+}
+
+test "with no legal turning on that side, the sign at the plain one refuses her" {
+  (ban, keys, at) = each(("", "ahead\r", 2), ("\nno-turn: a b d", "", 1))
+  var learner = setting_off_in(loop_town("one-way Mill Lane: b d c{ban}"))
+  screen = learner.press("east High Street\r{keys}left Mill Lane\r")
+  expect screen.contains("No entry: Mill Lane is one-way against you.")
+  expect learner.recital().trip.position.at == at and learner.recital().slips.has(2)
+}
+
+test "a plain left turn that's legal still comes before the gentle fork" {
+  var learner = setting_off_in(loop_town("street Mill Lane: b d c"))
+  learner.press("east High Street\rleft Mill Lane\r")
+  expect learner.recital().trip.route == [1, 2, 3]
+  expect learner.press("\r").contains("Extra distance: 123 m.")
+}
