@@ -133,7 +133,23 @@ fn Stretch.legal_only(self, town: Town, exits: [Exit]) -> List<Exit> {
   exits.filter(exit => @sign_before(town, exit) is none)
 }
 
+// The car can legally get to a turning into the street, on that side, that no sign forbids.
+spec fn Stretch.has_legal_turning(self, town: Town, side: Direction, street: Str) -> Bool {
+  any along, position in @positions {
+    along < @legal_count
+      and position.at < town.junctions.size
+      and any to, road in town.junctions[position.at].roads {
+        road.street == street and town.allows(position, to) and side_of(town, position, to) == side
+      }
+  }
+}
+
 fn Stretch.find_exit(self, town: Town, turning: Turning) -> Exit {
+  // A plain left or right is never refused while a legal turning on that side would do.
+  claim if turning.nth == 1 and @has_legal_turning(town, turning.direction, turning.street) {
+    succeeds
+  }
+
   exits = @exits(town, turning.direction, turning.street)
   legal = @legal_only(town, exits)
   if legal.get(turning.nth - 1) is some(exit) { return exit }

@@ -226,8 +226,8 @@ fn ends_in_plain_turn(town: Town, route: [JunctionId]) -> Bool {
   3 * sideways * sideways >= forward * forward
 }
 
-// Returns each way along her street and into another that a side can mean, legal or not.
-fn ways_meant(
+// Returns each way along her street and into another that's on one side, legal or not.
+fn ways_on_side(
   town: Town,
   route: [JunctionId],
   side: Direction,
@@ -244,26 +244,36 @@ fn ways_meant(
     }
   }
 
-  plain = ways.filter(way => ends_in_plain_turn(town, route + way))
-  if plain.is_empty() { ways } else { plain }
+  ways
 }
 
-test "left and right take the plain turnings on their side, or else any on that side" (seed: Int) {
+test "left and right take the legal plain turnings on their side, or else any that's legal" (
+  seed: Int,
+) {
   (town, direction) = (models.tangle(seed), each(Direction.left, Direction.right))
   for route in models.beginnings(town).filter(route => route.size == 2) {
     position = Position { at: route[1], came_from: route[0] }
     for street in town.street_names() {
-      meant = ways_meant(town, route, direction, street)
-      legal = meant.filter(way => models.legal_length(town, route + way) is not none)
+      on_side = ways_on_side(town, route, direction, street)
+      plain = on_side.filter(way => ends_in_plain_turn(town, route + way))
+      allowed = on_side.filter(way => models.legal_length(town, route + way) is not none)
+      legal = if plain.any(way => allowed.has(way)) {
+        plain.filter(way => allowed.has(way))
+      } else {
+        allowed
+      }
+
       taken = List.filled_by(legal.size, i => {
         way_for(town, position, 1, :turn(Turning { direction, street, nth: i + 1 }))
       })
 
       expect taken.sorted() == legal.sorted()
 
+      // A refusal is about the plain turnings, if there are any.
+      meant = if plain.is_empty() { on_side } else { plain }
       one_too_many = Call.turn(Turning { direction, street, nth: legal.size + 1 })
       _ = way_for(town, position, 1, one_too_many) catch mistake {
-        expect (mistake.problem is :sign(_, _)) == (legal.size < meant.size)
+        expect (mistake.problem is :sign(_, _)) == meant.any(way => not allowed.has(way))
         expect (mistake.problem is :other_direction(_) | :street_not_met(_)) == meant.is_empty()
         continue
       }
