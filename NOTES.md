@@ -18,11 +18,12 @@ None.
 12. A file that's refused is never changed.
 13. If I never slip, I'm set every trip in town once before any comes round again, even if I quit and go on from my logbook.
 14. The review shows all of my route and all of the shortest.
+15. A plain `left` or `right` is never refused for a sign while a legal turning on that side would do.
 
 ## Other rules
 - A U-turn at a junction is legal unless it's banned.
 - A call that's refused leaves the car where it was. One that can't be understood, such as a misspelt street, stays to be corrected and doesn't count.
-- A direction fits any road within 60 degrees of it, so a fork can be called either `ahead` or `left`. If no turning into the named street fits like that, here or further along her street, legal or not, then `left` and `right` fit any that leaves on that side, however gentle or sharp. Dead ahead and dead back are on neither side. Hints and directions use the nearest word.
+- A direction fits any road within 60 degrees of it, so a fork can be called either `ahead` or `left`. If no turning into the named street both fits like that and is allowed by the signs, here or further along her street, then `left` and `right` fit any on that side that the signs allow, however gentle or sharp, and `2nd` counts those. A refusal names the first sign at a turning within 60 degrees, or if there's no such turning, at one on that side. Dead ahead and dead back are on neither side. Hints and directions use the nearest word.
 - Where a street forks, the car follows its straightest legal branch, for `stop` and for finding a turning as well as for `ahead`. She has to call the other branch as a turning.
 - A call takes the first turning that fits and is legal. Turnings that a sign forbids aren't counted for `2nd`, but one with a van is.
 - A trip ends as soon as the car gets to the destination, even on the way to a later turning.

@@ -85,29 +85,43 @@ fn Stretch.new(town: Town, start: Position) -> Stretch {
   Stretch { positions: seen.keys(), legal_count }
 }
 
-// Returns the exits that fit a turning, in the order that the car would meet them. If none is
-// within the tolerance, left and right take any on that side, however gentle or sharp.
-fn Stretch.exits(self, town: Town, direction: Direction, street: Str) -> List<Exit> {
-  all = @exits_into(town, direction, street)
-  close = all.filter(exit => {
+// Returns those of the exits that fit a direction. If none is within the tolerance, left and right
+// take any on that side, however gentle or sharp.
+fn Stretch.fitting(self, town: Town, direction: Direction, exits: [Exit]) -> List<Exit> {
+  close = exits.filter(exit => {
     deviation(town, @positions[exit.along], exit.to, direction) <= tolerance_degrees
   })
 
   if not close.is_empty() { return close }
-  all.filter(exit => side_of(town, @positions[exit.along], exit.to) == direction)
+  exits.filter(exit => side_of(town, @positions[exit.along], exit.to) == direction)
 }
 
-// Returns every exit into a street. At each junction, the nearest to the direction comes first.
+// Returns every exit into a street, in the order that the car would meet them. At each junction,
+// the nearest to the direction comes first.
 fn Stretch.exits_into(self, town: Town, direction: Direction, street: Str) -> List<Exit> {
+  claim @lists_exits(town, street, result, @positions.size)
+
   var exits = List<Exit>()
   for along, position in @positions {
-    for to in roads_into(town, position.at, street)
-        .sorted_by(to => deviation(town, position, to, direction)) {
-      exits.push(Exit { along, to })
-    }
+    invariant @lists_exits(town, street, exits, along)
+
+    roads = roads_into(town, position.at, street)
+      .sorted_by(to => deviation(town, position, to, direction))
+    exits.append(roads.map(to => Exit { along, to }))
   }
 
   exits
+}
+
+// The list has every exit into the street from the first `count` positions.
+spec fn Stretch.lists_exits(self, town: Town, street: Str, exits: [Exit], count: Int) -> Bool {
+  every along, position in @positions {
+    every to: JunctionId {
+      if along < count and town.road(position.at, to) is some(road) and road.street == street {
+        exits.has(Exit { along, to })
+      }
+    }
+  }
 }
 
 // Returns the first sign that forbids the way to an exit, or none if it's legal.
@@ -128,9 +142,13 @@ fn Stretch.way_to(self, town: Town, exit: Exit) -> List<JunctionId> {
   @positions[1..exit.along + 1].map(position => position.at) + [exit.to]
 }
 
-// A driver doesn't count the turnings that she isn't allowed to take.
-fn Stretch.legal_only(self, town: Town, exits: [Exit]) -> List<Exit> {
-  exits.filter(exit => @sign_before(town, exit) is none)
+// Returns the exits that a turning can take. A driver doesn't count those that she isn't allowed to
+// take, so they're left out first, and can't stand in the way of one that fits less well.
+fn Stretch.legal_exits(self, town: Town, direction: Direction, street: Str) -> List<Exit> {
+  claim if @has_legal_turning(town, direction, street) { not result.is_empty() }
+
+  legal = @exits_into(town, direction, street).filter(exit => @sign_before(town, exit) is none)
+  @fitting(town, direction, legal)
 }
 
 // The car can legally get to a turning into the street, on that side, that no sign forbids.
@@ -150,15 +168,16 @@ fn Stretch.find_exit(self, town: Town, turning: Turning) -> Exit {
     succeeds
   }
 
-  exits = @exits(town, turning.direction, turning.street)
-  legal = @legal_only(town, exits)
-  if legal.get(turning.nth - 1) is some(exit) { return exit }
+  (direction, street) = (turning.direction, turning.street)
+  if @legal_exits(town, direction, street).get(turning.nth - 1) is some(exit) { return exit }
+
+  exits = @fitting(town, direction, @exits_into(town, direction, street))
   if exits.filter_map(exit => @sign_before(town, exit)).first() is some(mistake) { fail mistake }
   if not exits.is_empty() { fail Mistake { problem: :too_few(turning) } }
 
   meeting = @positions.first_where(position => {
-    not roads_into(town, position.at, turning.street).is_empty()
-  }) else fail Mistake { problem: :street_not_met(turning.street) }
+    not roads_into(town, position.at, street).is_empty()
+  }) else fail Mistake { problem: :street_not_met(street) }
 
   fail Mistake { problem: :other_direction(turning), at: meeting.at }
 }
@@ -221,8 +240,7 @@ pub fn first_instruction(
   exit = Exit { along, to: way[along] }
   street = town.junctions[corner.at].roads[exit.to].street
   direction = direction_of(town, corner, exit.to)
-  index = stretch.legal_only(town, stretch.exits(town, direction, street)).find(exit)
-    else panic("the way is legal")
+  index = stretch.legal_exits(town, direction, street).find(exit) else panic("the way is legal")
   turning = Turning { direction, street, nth: index + 1 }
   (Instruction { call: :turn(turning), at: corner.at }, along + 1)
 }
