@@ -211,3 +211,81 @@ test "at any size and zoom, so is a chosen street" (seed: Int) {
     }
   }
 }
+
+// Each arrow, and the way that it points, across and down.
+const compass: List<(Char, Int, Int)> = [
+  ('▲', 0, -1),
+  ('↗', 1, -1),
+  ('►', 1, 0),
+  ('↘', 1, 1),
+  ('▼', 0, 1),
+  ('↙', -1, 1),
+  ('◄', -1, 0),
+  ('↖', -1, -1),
+]
+
+// Returns the green arrows that point from one cell towards the other, and lie between them.
+fn arrows_along(picture: Picture, from: Cell, to: Cell) -> List<Cell> {
+  heading = ((to.column - from.column).sign(), (to.row - from.row).sign())
+  (arrow, _, _) =
+    compass.first_where(((_, across, down)) => (across, down) == heading) else return []
+  picture.cells_of(arrow, green).filter(cell => {
+    min(from.column, to.column) <= cell.column <= max(from.column, to.column)
+      and min(from.row, to.row) <= cell.row <= max(from.row, to.row)
+  })
+}
+
+const green = Style { color: :green, bold: true }
+
+// Checks that each of the street's arrows is on a one-way road and points its way, or is on a road
+// that has an arrow the other way too.
+fn check_arrows(town: Town, area: Area, overlay: Overlay, columns: Size, rows: Size) {
+  picture = Picture(draw(town, area, overlay, columns, rows))
+  projection = Projection(area, columns, rows)
+  var true_arrows = Set<Cell>(), is_two_way = true
+  for leg in overlay.legs {
+    [from, to] = [leg.from, leg.to].map(at => projection.cell(town.junctions[at].point))
+      else panic("a leg has two ends")
+    is_one_way = models.legal_length(town, [leg.to, leg.from]) is none
+    if is_one_way { is_two_way = false }
+    if is_one_way or not arrows_along(picture, to, from).is_empty() {
+      true_arrows.extend(arrows_along(picture, from, to))
+    }
+  }
+
+  arrows = compass.map(((arrow, _, _)) => picture.cells_of(arrow, green))
+  expect arrows.all(cells => true_arrows.has_all(Set.of(cells)))
+
+  // Roads can overlap, so this makes sure that no two have shared an arrow.
+  if is_two_way {
+    expect arrows[..4].map(cells => cells.size) == arrows[4..].map(cells => cells.size)
+  }
+}
+
+test "at any size and zoom, and under any marks, no two-way road of a chosen street points one way" (
+  seed: Int,
+  choices: Choices,
+) {
+  town = models.tangle(seed)
+  weak = Set.of(choices.map(choice => JunctionId(Int(choice) % town.junctions.size))).keys()
+  for study in chosen_streets(town) {
+    for (columns, rows) in map_sizes {
+      check_arrows(town, study.area, study.overlay(town, weak), columns, rows)
+    }
+  }
+}
+
+test "at 80 by 24, a chosen street in an invented town has an arrow for each way that it's driven" (
+  seed: Int,
+) {
+  town = invent.town_from(seed)
+  var study = Study(town)
+  projection = Projection(study.area, 80, 19)
+  cells = town.junctions.map(junction => projection.cell(junction.point))
+  for _ in town.street_names() {
+    study.step(town, [], :street, 1)
+    overlay = study.overlay(town, [])
+    picture = Picture(draw(town, study.area, overlay, 80, 19))
+    expect overlay.legs.all(leg => arrows_along(picture, cells[leg.from], cells[leg.to]).size == 1)
+  }
+}
