@@ -1,7 +1,7 @@
 # Notes
 
 ## Open questions
-None.
+- Does "no map shows a two-way road as one-way" reach further than the street that `s` has chosen? For now, a route in the review, a banned turn and a junction's ways out keep their heavy arrows, which show the way that the car goes, on two-way roads too. And where a one-way road shares its cells with a two-way one, and neither is chosen, it keeps its arrow.
 
 ## Rules that must always hold
 1. If my route is connected and obeys the one-way streets and banned turns, it's accepted, however long it is.
@@ -17,7 +17,7 @@ None.
 11. Once I've seen a trip's review with no "Not saved", that trip is in my logbook exactly once, however the program ends.
 12. A file that's refused is never changed.
 13. If I never slip, I'm set every trip in town once before any comes round again, even if I quit and go on from my logbook.
-14. The review shows all of my route and all of the shortest.
+14. The review shows all of my route and all of the shortest, and no map shows a two-way road as one-way.
 15. A plain `left` or `right` is never refused for a sign while a legal turning on that side would do.
 
 ## Other rules
@@ -50,6 +50,7 @@ None.
 - Street names that differ only in case, accents, punctuation, invisible characters or a usual abbreviation are the same street.
 - Where a street's name doesn't fit on the map, its last word is left out, unless that would make it another street's name.
 - Where junctions or roads share a cell, a route or a chosen street wins it, in its own colour and in heavy lines. Only a letter, its own name or a mark stands on it.
+- A two-way road of a chosen street has arrows both ways, or none if they'd share a cell, or either would be off the map or under another symbol. So has a road that a route drives both ways.
 - On the study map, a weak junction's `!` never hides a `⊘`. It goes beside it, on the right if it can, and hides no other symbol. If there are symbols all round, it's left out until she zooms in.
 - A street file needs landmarks at two junctions at least, and a street at every junction. Two junctions can be joined only once, and coordinates are whole metres within 10,000 km of the origin.
 - A town with a trap, such as a one-way street that leads nowhere, is refused, and the message names the place.

@@ -31,8 +31,10 @@ pub data Overlay {
   shows_only_legs: Bool = false,
 }
 
+type Arrows = plain | one_way | both_ways
+
 // A road on the sheet, in a direction that it may be driven.
-data Stroke { street: Text, from: Cell, to: Cell, style: Style, is_heavy: Bool, has_arrow: Bool }
+data Stroke { street: Text, from: Cell, to: Cell, style: Style, is_heavy: Bool, arrows: Arrows }
 
 pub fn draw(town: Town, area: Area, overlay: Overlay, columns: Size, rows: Size) -> Frame {
   projection = Projection(area, columns, rows)
@@ -44,8 +46,15 @@ pub fn draw(town: Town, area: Area, overlay: Overlay, columns: Size, rows: Size)
   // The legs come after all of the streets' lines, arrows and dots, so that none can hide them.
   draw_roads(edit sheet, streets, edit owners)
   draw_roads(edit sheet, legs, edit owners)
-  draw_pins(edit sheet, cells, overlay.pins)
+  weak_bans = draw_pins(edit sheet, cells, overlay.pins)
   for van in overlay.vans { draw_van(edit sheet, cells[van.from], cells[van.to]) }
+
+  // Nothing from here on covers a symbol, so an arrow can't lose its partner.
+  for leg in legs {
+    if leg.arrows is :both_ways { draw_both_arrows(edit sheet, leg) }
+  }
+
+  for cell in weak_bans { sheet.symbol_beside(cell, weak_symbol, weak_style) }
   named = if overlay.shows_only_legs { legs } else { streets + legs }
   draw_labels(edit sheet, town, cells, overlay.pins, named, owners)
   sheet.frame
@@ -65,7 +74,7 @@ fn street_strokes(town: Town, cells: [Cell], is_faint: Bool) -> List<Stroke> {
         to: cells[to],
         style,
         is_heavy: false,
-        has_arrow: is_one_way,
+        arrows: if is_one_way { :one_way } else { :plain },
       })
     }
   }
@@ -75,13 +84,14 @@ fn street_strokes(town: Town, cells: [Cell], is_faint: Bool) -> List<Stroke> {
 }
 
 fn leg_strokes(town: Town, cells: [Cell], overlay: Overlay) -> List<Stroke> {
+  all = Set.of(overlay.legs)
   overlay.legs.map(leg => Stroke {
     street: town.junctions[leg.from].roads[leg.to].street,
     from: cells[leg.from],
     to: cells[leg.to],
     style: Style { color: overlay.leg_color, bold: true },
     is_heavy: true,
-    has_arrow: true,
+    arrows: if all.has(Leg { from: leg.to, to: leg.from }) { :both_ways } else { :one_way },
   })
 }
 
@@ -98,7 +108,7 @@ fn draw_roads(edit sheet: Sheet, strokes: [Stroke], edit owners: Map<Text, Int>)
   }
 
   for stroke in strokes {
-    if stroke.has_arrow { draw_arrow(edit sheet, stroke) }
+    if stroke.arrows is :one_way and not stroke.is_crowded() { draw_arrow(edit sheet, stroke) }
   }
 
   for stroke in strokes {
@@ -140,17 +150,28 @@ table arrow(across: Int, down: Int) -> Str {
 }
 
 // An arrow goes near the end of its road, which leaves the middle for a name.
-fn draw_arrow(edit sheet: Sheet, stroke: Stroke) {
-  if stroke.is_crowded() { return }
-  steps = stroke.steps()
-  (across, down) = (stroke.to.column - stroke.from.column, stroke.to.row - stroke.from.row)
-  cell = if stroke.is_slanted() { stroke.cell_at(3, 4) } else { stroke.cell_at(steps - 1, steps) }
-
-  sheet.symbol(cell, arrow(across.sign(), down.sign()), stroke.style)
+fn Stroke.arrow_cell(self) -> Cell {
+  if @is_slanted() { @cell_at(3, 4) } else { @cell_at(@steps() - 1, @steps()) }
 }
 
-// A weak junction's mark goes beside a ban in its cell. Those come last, so that no pin covers one.
-fn draw_pins(edit sheet: Sheet, cells: [Cell], pins: [Pin]) {
+fn draw_arrow(edit sheet: Sheet, stroke: Stroke) {
+  (across, down) = (stroke.to.column - stroke.from.column, stroke.to.row - stroke.from.row)
+  sheet.symbol(stroke.arrow_cell(), arrow(across.sign(), down.sign()), stroke.style)
+}
+
+// One arrow by itself would say that the road is one-way, so this draws both or neither.
+fn draw_both_arrows(edit sheet: Sheet, stroke: Stroke) {
+  if stroke.is_crowded() { return }
+  back = Stroke { ..stroke, from: stroke.to, to: stroke.from }
+  (first, second) = (stroke.arrow_cell(), back.arrow_cell())
+  if first != second and sheet.has_room_for_symbol(first) and sheet.has_room_for_symbol(second) {
+    draw_arrow(edit sheet, stroke)
+    draw_arrow(edit sheet, back)
+  }
+}
+
+// Returns the cells where a weak junction's mark is left out, to go beside a ban.
+fn draw_pins(edit sheet: Sheet, cells: [Cell], pins: [Pin]) -> Set<Cell> {
   bans = Set.of(pins.filter(pin => pin.symbol == ban_symbol).map(pin => cells[pin.at]))
   var weak_bans = Set<Cell>()
   for pin in pins {
@@ -162,7 +183,7 @@ fn draw_pins(edit sheet: Sheet, cells: [Cell], pins: [Pin]) {
     }
   }
 
-  for cell in weak_bans { sheet.symbol_beside(cell, weak_symbol, weak_style) }
+  weak_bans
 }
 
 fn draw_van(edit sheet: Sheet, from: Cell, to: Cell) {

@@ -33,13 +33,18 @@ pub fn Sheet.symbol(edit self, cell: Cell, text: Str, style: Style) {
   @put(cell, text, style, :symbol)
 }
 
+// A symbol there would be on the sheet, and would hide nothing but a line.
+pub fn Sheet.has_room_for_symbol(self, cell: Cell) -> Bool {
+  @index(cell) is some(index) and @contents[index] is :empty | :line(_, _, _)
+}
+
 // Puts a symbol next to a cell that's on the sheet, in the same row if it can. It may cover a line,
 // but it's left out if the cell has other symbols all round it.
 pub fn Sheet.symbol_beside(edit self, cell: Cell, text: Str, style: Style) {
   if not @shows(cell) { return }
   for (across, down) in [(1, 0), (-1, 0), (1, -1), (-1, -1), (1, 1), (-1, 1), (0, -1), (0, 1)] {
     place = Cell { column: cell.column + across, row: cell.row + down }
-    if @index(place) is some(index) and @contents[index] is :empty | :line(_, _, _) {
+    if @has_room_for_symbol(place) {
       @symbol(place, text, style)
       return
     }
