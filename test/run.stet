@@ -1,6 +1,6 @@
 // Types into the built program, PROGRAM, on a terminal of its own. It drives whole trips by the
 // hints, in an invented town and in a street file of 10,000 junctions, with a logbook of 10,000
-// trips, and then with 1,000 landmarks.
+// trips, then with 1,000 landmarks, and last down long roads with no way round.
 import exec
 import io
 import net
@@ -31,14 +31,28 @@ fn Player.press(edit self, keys: Str) -> ignorable Text {
   @wait_until(text => text != before)
 }
 
+// Presses Enter, and returns the screen and how long it took to come.
+fn Player.enter(edit self) -> (Text, Duration) {
+  start = Clock.monotonic()
+  screen = @press("\r")
+  (screen, Clock.monotonic() - start)
+}
+
 fn Player.drive_a_trip(edit self) {
-  var screen = @press("\r")
+  var (screen, setting) = @enter()
   while not screen.contains("You've arrived") {
     hint = @press("?").split_text("Try “").last() else panic("there's no hint")
     call = hint.cut_text("”").0
     @terminal.add(call.bytes)
     _ = @wait_until(text => text.contains("> {call}"))
-    screen = @press("\r")
+    (reply, waited) = @enter()
+
+    // A reply may take a few times as long as setting the trip. The second is for a busy machine.
+    if waited > setting * 4 + 1s {
+      panic("“{call}” took {waited}, and setting the trip {setting}")
+    }
+
+    screen = reply
   }
 
   review = @press("\r")
@@ -47,7 +61,7 @@ fn Player.drive_a_trip(edit self) {
 }
 
 // `trips_before` is how many trips she has driven on other evenings.
-fn play(command: exec.Command, trips_before: Int = 0) {
+fn play(command: exec.Command, trips_before: Int = 0, trips: Int = 3) {
   options = exec.Start {
     input: :terminal,
     output: :terminal,
@@ -60,9 +74,9 @@ fn play(command: exec.Command, trips_before: Int = 0) {
   terminal = Exec.stream(child, :input) else panic("it has no terminal")
   var player = Player { terminal }
   _ = player.wait_until(text => text.contains("Study the map"))
-  for _ in 0..3 { player.drive_a_trip() }
+  for _ in 0..trips { player.drive_a_trip() }
   progress = player.press("p")
-  total = (trips_before + 3).with_commas()
+  total = (trips_before + trips).with_commas()
   if not progress.contains("{total} trips, {total} arrived") { panic("bad progress: {progress}") }
   player.terminal.add("q".bytes)
 
@@ -99,6 +113,26 @@ fn more_landmarks() -> Text {
   }
 
   text
+}
+
+// A two-way grid, with Airport Road running west from the Station at its corner. That's a dead end,
+// or else it's one-way, with one road back.
+fn airport_town(side: Size, roads: Size, is_one_way: Bool) -> Text {
+  var text = ""
+  for x in 0..side {
+    for y in 0..side { text.add("junction {x},{y}: {x * 100} {y * 100}\n") }
+  }
+
+  for i in 0..side {
+    text.add("street Street {i}: {List.filled_by(side, x => "{x},{i}").join(" ")}\n")
+    text.add("street Avenue {i}: {List.filled_by(side, y => "{i},{y}").join(" ")}\n")
+  }
+
+  for i in 1..=roads { text.add("junction w{i}: {-20 * i} 0\n") }
+  kind = if is_one_way { "one-way" } else { "street" }
+  text.add("{kind} Airport Road: 0,0 {List.filled_by(roads, i => "w{i + 1}").join(" ")}\n")
+  if is_one_way { text.add("one-way Return Road: w{roads} 0,{side - 1}\n") }
+  text + "landmark Station: 0,0\nlandmark Airport: w{roads}\n"
 }
 
 fn write_long_logbook(path: Path) {
@@ -138,4 +172,10 @@ fn main() {
 
   io.save("large.streets", large_town() + more_landmarks())
   play("{program} large.streets --log large.log", past_trips + 6)
+
+  // About half of these trips have a van due, which can't be parked anywhere on Airport Road.
+  for (side, roads, is_one_way) in [(100, 2000, false), (100, 2000, true), (316, 300, false)] {
+    io.save("airport.streets", airport_town(side, roads, is_one_way))
+    play("{program} airport.streets", trips: 12)
+  }
 }
