@@ -2,6 +2,7 @@
 import random { Rng }
 import ./calls { Call }
 import ./guide { Van, drives_on_from, is_drivable, position_after, van_is_between }
+import ./moves
 import ./navigation { Instruction, Problem }
 import ./town { JunctionId, Landmark, Position, Town }
 import ./trip { Trip }
@@ -93,6 +94,10 @@ pub fn Recital.call(edit self, call: Call) {
 
   // One that costs her more is a slip at a junction on her route.
   claim if @trip.own_extra_metres > old @trip.own_extra_metres + 20 { @has_slip_on_route() }
+
+  // However many roads it drives, it goes over the whole town, or her whole route, only a few
+  // times.
+  claim moves.distances_to.calls.size <= 5 and Recital.has_driven_between.calls.size <= 5
 
   way = navigation.way_for(@town(), @trip.position, @to.at, call) catch mistake {
     if mistake.problem is not :needs_compass { @slips.add(mistake.at else @best_instruction().at) }
