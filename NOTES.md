@@ -28,7 +28,8 @@
 - A call takes the first turning that fits and is legal. Turnings that a sign forbids aren't counted for `2nd`, but one with a van is.
 - A trip ends as soon as the car gets to the destination, even on the way to a later turning.
 - After each call the learner is told which junction she has reached, as street signs would tell her. She isn't told of extra distance until the end.
-- A van is planned for half of all trips, and a second for a quarter of those. It blocks the road that she's about to take, in both directions, until the trip ends. It's never on her first road or one that she has driven, and it waits for a later road if it could strand her, or a car anywhere else in town that's bound for the same place. It takes a search for each road that it waits through, so a call down 2,000 roads with no way round can pause the screen for up to a second, and one down 100,000 for over ten minutes.
+- A van is planned for half of all trips, and a second for a quarter of those. It blocks the road that she's about to take, in both directions, until the trip ends. It's never on her first road or one that she has driven, and it waits for a later road if it could strand her, or a car anywhere else in town that's bound for the same place. A road that she has driven, or that has a van, uses up one of a call's five tries like any other, and two vans that are due share the five.
+- However many roads a call drives, its reply takes no more than a few times as long as setting a trip in that town.
 - A road's length is the straight line between its junctions, rounded down to a whole metre.
 - The shortest route is the one for a town with no vans. If several are equally short, the same one is always shown. A van's share of the extra distance is how much it lengthened the best way on from where she met it.
 - A junction becomes weak if she's refused there, or if it's where what a call has added to her own extra distance first passes 20 m. Each call is judged alone. Setting off without a compass point doesn't count. A hint, giving up, or naming a street that isn't ahead counts against the next turn on the best way.

@@ -33,6 +33,10 @@ pub type Recital {
 // The chance that a trip has a van, and then that it has a second.
 const van_chances = [0.5, 0.25]
 
+// Each try to park a van can take a search of the whole town, so a call makes only this many. No
+// call in an invented town drives more roads than this.
+const van_tries_per_call = 5
+
 // A call may add this much to her extra distance and not be a slip, since nobody can judge so
 // little from memory.
 const forgiven_metres = 20
@@ -140,6 +144,7 @@ fn Recital.drive_along(edit self, way: [JunctionId]) {
   }
 
   extra_before = @trip.own_extra_metres
+  var van_tries = 0
   for to in way {
     invariant if @trip.own_extra_metres - extra_before <= forgiven_metres {
       identical(@slips, old @slips)
@@ -149,7 +154,11 @@ fn Recital.drive_along(edit self, way: [JunctionId]) {
 
     from = @trip.position.at
     was_on_course = @trip.own_extra_metres - extra_before <= forgiven_metres
-    @park_van_if_due(to)
+    if van_tries < van_tries_per_call and @due_van() is some(index) {
+      van_tries += 1
+      if @try_to_park_van(to) { @vans_due.remove(index) }
+    }
+
     @trip.drive(to) catch obstacle {
       match obstacle {
         :van => fail Blocked { to }
@@ -166,13 +175,14 @@ fn Recital.drive_along(edit self, way: [JunctionId]) {
   }
 }
 
-// A van that can't be parked on this road waits for a later one. It's never on a road that she has
-// driven, or the review would show her driving through it.
-fn Recital.park_van_if_due(edit self, to: JunctionId) {
-  index = @vans_due.find_where(roads => roads <= @trip.route.size) else return
+// Returns a position in `vans_due`. A van stays due until it has been parked.
+fn Recital.due_van(self) -> Size? { @vans_due.find_where(roads => roads <= @trip.route.size) }
+
+// A van is never on a road that she has driven, or the review would show her driving through it.
+fn Recital.try_to_park_van(edit self, to: JunctionId) -> Bool {
   at = @trip.position.at
-  if guide.is_blocked(@trip.guide.vans, at, to) or @has_driven_between(at, to) { return }
-  if @trip.park_van(to) { @vans_due.remove(index) }
+  if guide.is_blocked(@trip.guide.vans, at, to) or @has_driven_between(at, to) { return false }
+  @trip.park_van(to)
 }
 
 fn Recital.has_driven_between(self, a: JunctionId, b: JunctionId) -> Bool {

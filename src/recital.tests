@@ -324,3 +324,46 @@ test "so it does when a sign forbids the plain turning further on" {
   expect recital.exchanges.map(exchange => exchange.tone) == [:accepted, :blocked, :blocked]
   expect recital.trip.route == [1] and recital.slips.is_empty()
 }
+
+// Main Road runs east from the Inn to the Pier. The only way round any of it is Loop Lane, which
+// leaves after this many roads, and joins it again at the next junction.
+fn along_main_road(roads_before_loop: Size, vans_due: List<RoadCount>) -> Recital {
+  loop_end = roads_before_loop + 1
+  var text = "junction bend: {loop_end * 100 - 50} 100\n"
+  for i in 0..=loop_end + 1 { text.add("junction j{i}: {i * 100} 0\n") }
+  text.add("street Main Road: {List.filled_by(loop_end + 2, i => "j{i}").join(" ")}\n")
+  text.add("street Loop Lane: j{roads_before_loop} bend j{loop_end}\n")
+  town = Frozen.of(street_file.parse(text + "landmark Inn: j0\nlandmark Pier: j{loop_end + 1}"))
+  Recital { ..Recital(town, town.landmarks[0], town.landmarks[1]), vans_due }
+}
+
+fn type_calls(edit recital: Recital, typed: Str) {
+  for part in typed.split(',') { recital.call(calls.parse(part, StreetIndex(recital.town()))) }
+}
+
+test "a call tries a van on five roads, counted from where it falls due" {
+  (due, roads_before_loop) = (each(1, 2, 9), each(9..16))
+  var recital = along_main_road(roads_before_loop, [due])
+  type_calls(edit recital, "east main,stop")
+  expect recital.trip.has_arrived() == (roads_before_loop >= due + 5)
+  expect recital.trip.guide.vans.is_empty() == recital.trip.has_arrived()
+}
+
+test "a van that has been put off comes in a later call" {
+  var recital = along_main_road(12, [1])
+  type_calls(edit recital, "east main,left loop,ahead")
+  expect recital.exchanges.map(exchange => exchange.tone) == [:accepted, :accepted, :blocked]
+}
+
+// A call drives the rest of the street that she's on, and at most one road more.
+test "no street in an invented town or Saltmarket is long enough for a van to be put off" (
+  seed: Int,
+) {
+  for town in [invent.town_from(seed), street_file.parse(saltmarket)] {
+    for street in town.street_names() {
+      ends =
+        town.junctions.sum(junction => junction.roads.count((_, road) => road.street == street))
+      expect ends / 2 <= van_tries_per_call
+    }
+  }
+}
