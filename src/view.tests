@@ -638,3 +638,31 @@ test "a two-way street has no arrows where there's room for only one, and a one-
   expect one_way.text().contains("Avenue 2 is one-way, heading north.")
   expect green_arrows(one_way) == "▲"
 }
+
+// The turn into Mill Lane is banned from the west, so the best way turns round at c.
+const u_turn_town = """
+  junction a: 0 0
+  junction p: 100 0
+  junction b: 200 0
+  junction c: 400 0
+  junction d: 200 200
+  street High Street: a p b c
+  street Mill Lane: b d
+  no-turn: p b d
+  landmark Station: a
+  landmark Ferry: d
+  """
+
+test "when the next turn is a U-turn further on, the slip is where the best way turns round" {
+  (keys, reply) = each(
+    ("", "You reach a point on High Street."),
+    ("ahead\r", "You reach the corner of High Street and Mill Lane."),
+    ("stop\r", "Ferry isn't ahead of you on High Street."),
+    ("?", "Try “ahead”."),
+  )
+
+  var learner = setting_off_in(u_turn_town)
+  expect learner.press("east High Street\r{keys}").contains(reply)
+  expect learner.press(escape).contains("! Practise the end of High Street.")
+  expect learner.app.coach.weakest_first() == [3]
+}
