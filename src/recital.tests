@@ -367,3 +367,50 @@ test "no street in an invented town or Saltmarket is long enough for a van to be
     }
   }
 }
+
+// Returns the first junction on the best way where `ahead` would leave it. If there's none, this
+// returns where she is.
+fn next_turn(recital: Recital) -> JunctionId {
+  var position = recital.trip.position
+  for to in recital.trip.way_on() {
+    ahead = navigation.way_for(recital.town(), position, recital.to.at, :carry_on) catch _ {
+      return position.at
+    }
+
+    if ahead != [to] { return position.at }
+    position = position.moved_to(to)
+  }
+
+  recital.trip.position.at
+}
+
+// Checks each way of being lost that doesn't point to a junction of its own.
+fn check_slips_when_lost(recital: Recital) {
+  unmarked = Recital { ..recital, slips: Set() }
+  var hinted = copy unmarked
+  var given_up = copy unmarked
+  var misnamed = copy unmarked
+  var stopped = copy unmarked
+  hinted.ask_for_hint()
+  given_up.give_up()
+  misnamed.call(:turn(calls.Turning { direction: :north, street: "Nowhere Lane" }))
+  for lost in [hinted, given_up, misnamed] { expect lost.slips.keys() == [next_turn(recital)] }
+
+  stopped.call(:stop)
+  if stopped.exchanges.last() is some(last) and last.reply.contains("isn't ahead") {
+    expect stopped.slips.keys() == [next_turn(recital)]
+  }
+}
+
+test "wherever she's lost, the slip is at the next turn on the best way" (seed: u32, steps: Moves) {
+  town = Frozen.of(models.drivable_tangle(seed))
+  for from in 0..town.junctions.size {
+    start = Landmark { name: "Rank", at: from }
+    var recital = Recital { ..Recital(town, start, town.landmarks[1]), vans_due: [2] }
+    for move in steps {
+      if recital.is_over() { break }
+      check_slips_when_lost(recital)
+      recital.call(drivers.call_for(recital, move))
+    }
+  }
+}
