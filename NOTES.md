@@ -32,7 +32,7 @@
 - However many roads a call drives, its reply takes no more than a few times as long as setting a trip in that town.
 - A road's length is the straight line between its junctions, rounded down to a whole metre.
 - The shortest route is the one for a town with no vans. If several are equally short, the same one is always shown. A van's share of the extra distance is how much it lengthened the best way on from where she met it.
-- A junction becomes weak if she's refused there, or if it's where what a call has added to her own extra distance first passes 20 m. Each call is judged alone. Setting off without a compass point doesn't count. A hint, giving up, or naming a street that isn't ahead counts against the next turn on the best way.
+- A junction becomes weak if she's refused there, or if it's where what a call has added to her own extra distance first passes 20 m. Each call is judged alone. Setting off without a compass point doesn't count. A hint, giving up, naming a street that isn't ahead, or `stop` when the destination isn't, counts against the next turn on the best way. A U-turn is such a turn, and counts where the best way turns round. If no turn is left, it counts where she stands.
 - A trip with a slip at a junction takes two clean passes to mend, and a junction gets one pass a trip at most. She passes each junction that she drives on from. If she arrives with no slip and meets no van, she also passes each one that the shown shortest route drives on from, whether she went through it or not.
 - A weak junction that's on no trip's shown route stays marked until she passes it cleanly or clears it, and never holds back the others.
 - A trip is saved before its review shows, and a cleared mark at once. A trip that's cut short before its review leaves no trace, even if the car had arrived. Chance isn't saved, so vans, and the choice among equally good trips, differ from run to run.

@@ -21,7 +21,8 @@ pub type Problem =
   | street_ends
   | destination_not_ahead
 
-// One line of a route's directions, and the junction where it takes effect.
+// One line of a route's directions, and the junction of the route's next turn, which may be a
+// U-turn. If there's no turn left, that's where the car is.
 pub data Instruction { call: Call, at: JunctionId }
 
 // The street in front of the car, whatever its signs say. `positions` begins with the car's own,
@@ -227,14 +228,12 @@ pub fn first_instruction(
     return (Instruction { call: :stop, at: position.at }, along)
   }
 
+  // The end of an unfinished route and "back" both need the car to be on the spot.
+  if along == way.size { return (Instruction { call: :carry_on, at: position.at }, 1) }
   corner = stretch.positions[along]
-  if along == 0 and corner.came_from == way[0] {
-    return (Instruction { call: :turn_round, at: position.at }, 1)
-  }
-
-  // "Back" and the end of an unfinished route both need the car to be on the spot.
-  if along == way.size or corner.came_from == way[along] {
-    return (Instruction { call: :carry_on, at: position.at }, 1)
+  if corner.came_from == way[along] {
+    call: Call = if along == 0 { :turn_round } else { :carry_on }
+    return (Instruction { call, at: corner.at }, 1)
   }
 
   exit = Exit { along, to: way[along] }
