@@ -50,7 +50,7 @@
 - If those choices have no new trip that she doesn't know, or none through a weak junction, one from elsewhere in town joins them. Finding one through a weak junction is usually quick. Finding that there's none can take the same 4 s, once in a run, unless the whole town has already been searched.
 - Street names that differ only in case, accents, punctuation, invisible characters or a usual abbreviation are the same street.
 - Where a street's name doesn't fit on the map, its last word is left out, unless that would make it another street's name.
-- Where junctions or roads share a cell, a route or a chosen street wins it, in its own colour and in heavy lines. Only a letter, its own name or a mark stands on it.
+- Where junctions or roads share a cell, a route or a chosen street wins it, in its own colour and in heavy lines, even from another street's one-way arrow. Only a letter, its own name or a mark stands on it.
 - A two-way road of a chosen street has arrows both ways, or none if they'd share a cell, or either would be off the map or under another symbol. So has a road that a route drives both ways.
 - On the study map, a weak junction's `!` never hides a `⊘`. It goes beside it, on the right if it can, and hides no other symbol. If there are symbols all round, it's left out until she zooms in.
 - A street file needs landmarks at two junctions at least, and a street at every junction. Two junctions can be joined only once, and coordinates are whole metres within 10,000 km of the origin.
