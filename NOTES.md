@@ -1,8 +1,5 @@
 # Notes
 
-## Open questions
-- Does "no map shows a two-way road as one-way" reach further than the street that `s` has chosen? For now, a route in the review, a banned turn and a junction's ways out keep their heavy arrows, which show the way that the car goes, on two-way roads too. And where a one-way road shares its cells with a two-way one, and neither is chosen, it keeps its arrow.
-
 ## Rules that must always hold
 1. If my route is connected and obeys the one-way streets and banned turns, it's accepted, however long it is.
 2. However I word a turn, I'm never let up a one-way street the wrong way, round a banned turn or through a van.
@@ -17,7 +14,7 @@
 11. Once I've seen a trip's review with no "Not saved", that trip is in my logbook exactly once, however the program ends.
 12. A file that's refused is never changed.
 13. If I never slip, I'm set every trip in town once before any comes round again, even if I quit and go on from my logbook.
-14. The review shows all of my route and all of the shortest, and no map shows a two-way road as one-way.
+14. The review shows all of my route and all of the shortest, and the street that `s` has chosen never shows a two-way road as one-way.
 15. A plain `left` or `right` is never refused for a sign while a legal turning on that side would do.
 
 ## Other rules
@@ -52,6 +49,8 @@
 - Where a street's name doesn't fit on the map, its last word is left out, unless that would make it another street's name.
 - Where junctions or roads share a cell, a route or a chosen street wins it, in its own colour and in heavy lines, even from another street's one-way arrow. Only a letter, its own name or a mark stands on it.
 - A two-way road of a chosen street has arrows both ways, or none if they'd share a cell, or either would be off the map or under another symbol. So has a road that a route drives both ways.
+- On a route, a banned turn or a junction's ways out, heavy arrows show the way that the car goes, on two-way roads too.
+- An unchosen one-way road keeps its arrow where it shares cells with an unchosen two-way one.
 - On the study map, a weak junction's `!` never hides a `⊘`. It goes beside it, on the right if it can, and hides no other symbol. If there are symbols all round, it's left out until she zooms in.
 - A street file needs landmarks at two junctions at least, and a street at every junction. Two junctions can be joined only once, and coordinates are whole metres within 10,000 km of the origin.
 - A town with a trap, such as a one-way street that leads nowhere, is refused, and the message names the place.
