@@ -1,7 +1,8 @@
 // The whole program's state, and the moves between its screens. It knows nothing about keys.
 import random { Rng }
 import ./calls { StreetIndex }
-import ./coach { Coach, Ends }
+import ./coach { Coach }
+import ./fare { Ends }
 import ./guide
 import ./logbook { Entry, Logbook, PastTrip }
 import ./progress { Progress }

@@ -1,20 +1,13 @@
 // Remembers a learner's weak junctions, and sets trips that go through them.
 import bitset { BitSet }
 import random { Rng }
+import ./fare { Ends, Fare }
 import ./guide { Guide }
 import ./survey { Survey }
 import ./town { JunctionId, Landmark, Position, Town }
 
 // How many more times she has to get through a junction cleanly before it's no longer weak.
 pub type Weakness = Int where it >= 1
-
-pub data Fare { from: Landmark, to: Landmark }
-
-// The junctions at a trip's start and finish. Landmarks can share a junction, and another name for
-// one end doesn't make a new trip.
-pub type Ends = (JunctionId, JunctionId)
-
-pub fn Fare.ends(self) -> Ends { (@from.at, @to.at) }
 
 // A trip that could be set, and the junctions that its shortest route drives on from.
 data Candidate { fare: Fare, junctions: List<JunctionId> }
@@ -26,7 +19,7 @@ pub type Coach {
   last_fare: Fare? = none,
   // A trip through each junction that has one. This takes a search for every landmark in town, so
   // it's none until a shortlist has missed all of her weak junctions.
-  trips_through: Frozen<Map<JunctionId, (Landmark, Landmark)>>? = none,
+  trips_through: Frozen<Map<JunctionId, Fare>>? = none,
   // The trips that this looks for are those that she has yet to learn.
   survey: Frozen<Survey> = Frozen.of(Survey()),
 }
@@ -185,13 +178,12 @@ fn Coach.missing_trip(edit self, town: Town, options: [Candidate], edit rng: Rng
   // Other trips to the same places are likely to go the same way.
   likeliest_first = practice.map(fare => copy fare.to) + landmarks
   var survey = copy @survey.value
-  found = survey.find_trip(town, likeliest_first, weak, (from, to) => @is_to_learn((from, to)))
+  found = survey.find_trip(town, likeliest_first, weak, ends => @is_to_learn(ends))
 
   // Her last trip was left out, and she may still have it to learn.
   if @last_fare is some(last) { survey.forget(last.to.at) }
   @survey = Frozen.of(survey)
-  (from, to) = found else return fallback
-  Fare { from, to }
+  found else fallback
 }
 
 // This passes over no more trips than she knows, and one more, however many landmarks there are.
@@ -346,8 +338,7 @@ fn Coach.shortlist(self, town: Town, edit rng: Rng) -> List<Landmark> {
   var landmarks = @nearest_first(town, edit rng)
   landmarks.truncate(shortlist_size)
   if @junction_to_practise() is some(at) and @trips_through is some(trips) {
-    (from, to) = trips[at]
-    for landmark in [from, to] { landmarks.push_unique(landmark) }
+    for landmark in [trips[at].from, trips[at].to] { landmarks.push_unique(landmark) }
   }
 
   if @last_fare is some(fare) {

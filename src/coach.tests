@@ -315,7 +315,7 @@ test "the search of the whole town agrees with the route that each trip shows" (
   var survey = Survey()
   trips = survey.trips_through(town)
   expect Set.of(trips.keys()) == junctions_on_some_trip(town)
-  for at, (from, to) in trips { expect junctions_on(town, Fare { from, to }).has(at) }
+  for at, fare in trips { expect junctions_on(town, fare).has(at) }
 }
 
 test "a trip is found for a weak junction that no landmark near it leads through" (seed: Int) {

@@ -1,7 +1,8 @@
 // What a learner has done in one town. It knows junctions by name and holds no ids, so that it
 // stays true when she corrects her street file.
 import json { Json }
-import ./coach { Coach, Ends, Fare, Weakness }
+import ./coach { Coach, Weakness }
+import ./fare { Ends, Fare }
 import ./progress
 import ./recital { Recital }
 import ./town { JunctionId, Landmark, Town }

@@ -3,14 +3,14 @@ import ./street_file
 
 // Only trips eastwards from junction 20 on are wanted. Returns the ends of one through `at`, and
 // how many destinations had to be searched.
-fn Survey.look_for(edit self, town: Town, at: JunctionId) -> ((Int, Int)?, Int) {
+fn Survey.look_for(edit self, town: Town, at: JunctionId) -> (Ends?, Int) {
   var searched = Set<JunctionId>()
-  found = @find_trip(town, town.landmarks, BitSet.of([at]), (from, to) => {
+  found = @find_trip(town, town.landmarks, BitSet.of([at]), ((from, to)) => {
     searched.add(to)
     20 <= from < to
   })
 
-  (found.map(((from, to)) => (Int(from.at), Int(to.at))), searched.size)
+  (found?.ends(), searched.size)
 }
 
 test "a search stops at the first trip, and doesn't go over the same ground again" {
