@@ -17,11 +17,7 @@ pub type Coach {
   // The trips whose latest attempt was faultless.
   pub readonly known: Frozen<Set<Ends>> = Frozen.of(Set()),
   last_fare: Fare? = none,
-  // A trip through each junction that has one. This takes a search for every landmark in town, so
-  // it's none until a shortlist has missed all of her weak junctions.
-  trips_through: Frozen<Map<JunctionId, Fare>>? = none,
-  // The trips that this looks for are those that she has yet to learn.
-  survey: Frozen<Survey> = Frozen.of(Survey()),
+  survey: Survey = Survey(),
 }
 
 const passes_per_slip = 2
@@ -100,7 +96,6 @@ pub fn Coach.record_attempt(edit self, ends: Ends, is_faultless: Bool) {
     _ = @known.edit_value(known => known.add(ends))
   } else if @known.has(ends) {
     _ = @known.edit_value(known => known.swap_remove(ends))
-    @survey.edit_value(survey => survey.forget(ends.1))
   }
 }
 
@@ -141,8 +136,8 @@ pub fn Coach.next_fare(edit self, town: Frozen<Town>, edit rng: Rng) -> Fare {
   }
 
   var options = candidates(town, @shortlist(town, edit rng))
-  if @trips_through is none and @misses_every_weak_junction(options) {
-    @trips_through = Frozen.of(@survey.edit_value(survey => survey.trips_through(town)))
+  if @survey.trips_through is none and @misses_every_weak_junction(options) {
+    @survey.cover_town(town)
     options = candidates(town, @shortlist(town, edit rng))
   }
 
@@ -177,12 +172,11 @@ fn Coach.missing_trip(edit self, town: Town, options: [Candidate], edit rng: Rng
 
   // Other trips to the same places are likely to go the same way.
   likeliest_first = practice.map(fare => copy fare.to) + landmarks
-  var survey = copy @survey.value
-  found = survey.find_trip(town, likeliest_first, weak, ends => @is_to_learn(ends))
 
-  // Her last trip was left out, and she may still have it to learn.
-  if @last_fare is some(last) { survey.forget(last.to.at) }
-  @survey = Frozen.of(survey)
+  // This is a copy, since the search reads the rest of the coach while it edits the survey.
+  var survey = copy @survey
+  found = survey.find_trip(town, likeliest_first, weak, ends => @is_to_learn(ends))
+  @survey = survey
   found else fallback
 }
 
@@ -304,7 +298,7 @@ fn Coach.best_of(self, options: [Candidate]) -> Candidate? {
 
 // Returns the weakest junction, leaving out any that are known to be on no trip.
 fn Coach.junction_to_practise(self) -> JunctionId? {
-  @weakest_first().first_where(at => @trips_through?.has(at) else true)
+  @weakest_first().first_where(at => @survey.trips_through?.has(at) else true)
 }
 
 // Returns one landmark for each junction that has any. Those nearest to the junction to practise
@@ -337,7 +331,7 @@ fn Coach.shortlist(self, town: Town, edit rng: Rng) -> List<Landmark> {
 
   var landmarks = @nearest_first(town, edit rng)
   landmarks.truncate(shortlist_size)
-  if @junction_to_practise() is some(at) and @trips_through is some(trips) {
+  if @junction_to_practise() is some(at) and @survey.trips_through is some(trips) {
     for landmark in [trips[at].from, trips[at].to] { landmarks.push_unique(landmark) }
   }
 

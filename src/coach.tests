@@ -313,7 +313,8 @@ test "the search of the whole town agrees with the route that each trip shows" (
   }
 
   var survey = Survey()
-  trips = survey.trips_through(town)
+  survey.cover_town(town)
+  trips = survey.trips_through else panic("the town wasn't covered")
   expect Set.of(trips.keys()) == junctions_on_some_trip(town)
   for at, fare in trips { expect junctions_on(town, fare).has(at) }
 }

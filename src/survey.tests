@@ -1,16 +1,16 @@
 import ./models
 import ./street_file
 
-// Only trips eastwards from junction 20 on are wanted. Returns the ends of one through `at`, and
-// how many destinations had to be searched.
-fn Survey.look_for(edit self, town: Town, at: JunctionId) -> (Ends?, Int) {
-  var searched = Set<JunctionId>()
-  found = @find_trip(town, town.landmarks, BitSet.of([at]), ((from, to)) => {
-    searched.add(to)
-    20 <= from < to
-  })
+// No town here has this junction. A search replaces the one before it, and so loses this mark.
+const mark = 99
 
-  (found?.ends(), searched.size)
+// Only trips eastwards from `first_start` on are wanted. Returns the ends of one through `at`, and
+// how many destinations had to be searched.
+fn Survey.look_for(edit self, town: Town, at: JunctionId, first_start: Int = 20) -> (Ends?, Int) {
+  @searches.edit_value(searches => for _, edit search in searches { search.passed.add(mark) })
+  found =
+    @find_trip(town, town.landmarks, BitSet.of([at]), ((from, to)) => first_start <= from < to)
+  (found?.ends(), @searches.count((_, search) => not search.passed.has(mark)))
 }
 
 test "a search stops at the first trip, and doesn't go over the same ground again" {
@@ -25,6 +25,14 @@ test "a search stops at the first trip, and doesn't go over the same ground agai
 test "nor over what the search for a trip through each junction ruled out" {
   town = street_file.parse(models.straight_street(40))
   var survey = Survey()
-  _ = survey.trips_through(town)
+  survey.cover_town(town)
   expect survey.look_for(town, 0) == (none, 39)
+}
+
+test "a search goes back to just the destinations of trips that have become wanted" {
+  town = street_file.parse(models.straight_street(40))
+  var survey = Survey()
+  expect survey.look_for(town, 5) == (none, 40)
+  expect survey.look_for(town, 5, first_start: 19) == (none, 20)
+  expect survey.look_for(town, 5, first_start: 5) == ((5, 6), 1)
 }
