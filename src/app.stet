@@ -2,6 +2,7 @@
 import random { Rng }
 import ./calls { StreetIndex }
 import ./coach { Coach }
+import ./dispatcher { Dispatcher }
 import ./fare { Ends }
 import ./guide
 import ./logbook { Entry, Logbook, PastTrip }
@@ -33,24 +34,27 @@ pub type App {
   pub study: Study,
   // What the learner has typed of her next call.
   pub draft: Text = "",
+  dispatcher: Dispatcher,
   rng: Rng,
 }
 
 // The seed chooses the trips and the vans. She goes on from where the logbook ends.
 pub fn App.new(take town: Town, seed: Int, take logbook: Logbook = Logbook {}) -> App {
+  shared_town = Frozen.of(town)
   App {
-    coach: logbook.coach(town),
+    coach: logbook.coach(shared_town),
     trip_count: logbook.entries.count(entry => entry.trip is not none),
     logbook: Frozen.of(logbook),
-    study: Study(town),
-    streets: Frozen.of(StreetIndex(town)),
-    town: Frozen.of(town),
+    study: Study(shared_town),
+    streets: Frozen.of(StreetIndex(shared_town)),
+    town: shared_town,
+    dispatcher: Dispatcher(shared_town),
     rng: random.new(seed),
   }
 }
 
 pub fn App.start_trip(edit self) {
-  fare = @coach.next_fare(@town, edit @rng)
+  fare = @dispatcher.next_fare(edit @coach, edit @rng)
   var recital = Recital(@town, fare.from, fare.to)
   recital.plan_vans(edit @rng)
   @screen = :reciting(recital)
