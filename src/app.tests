@@ -3,9 +3,8 @@ import ./invent
 import ./models
 import ./street_file
 import ./town { JunctionId }
+import ./towns { saltmarket, saltmarket_file }
 import ./trip { Trip }
-
-const saltmarket: Str = embed "../towns/saltmarket.streets"
 
 fn App.recital(self) -> Recital {
   :reciting(recital) = @screen else panic("there's no trip")
@@ -37,7 +36,7 @@ fn App.take_another_best_way(edit self) {
 
 // With this seed, the first trip is from the Station to the Ferry.
 fn setting_off() -> App {
-  var app = App(street_file.parse(saltmarket), 1)
+  var app = App(saltmarket(), 1)
   app.start_trip()
   app
 }
@@ -161,7 +160,7 @@ test "a trip is logged as it ends, with its landmarks and her own extra distance
 }
 
 test "a van's detour isn't logged as hers, and doesn't spoil a faultless trip" {
-  var app = App(street_file.parse(saltmarket), 1), forced_metres = 0
+  var app = App(saltmarket(), 1), forced_metres = 0
   for _ in 0..20 {
     app.start_trip()
     app.take_the_best_way()
@@ -217,7 +216,7 @@ test "starting again changes neither her marks, her progress nor how good her ne
   is_invented: Bool,
   outings: Outings,
 ) {
-  town = if is_invented { invent.town_from(seed) } else { street_file.parse(saltmarket) }
+  town = if is_invented { invent.town_from(seed) } else { saltmarket() }
   compare_with_restarts(town, seed, outings)
 }
 
@@ -264,15 +263,15 @@ test "her marks and known trips stay with their junctions, however the file's li
   seed: Int,
   outings: Outings,
 ) {
-  var app = App(street_file.parse(saltmarket), seed), rng = random.new(seed)
+  var app = App(saltmarket(), seed), rng = random.new(seed)
   for outing in outings {
     app.start_trip()
     app.go_out(outing)
   }
 
-  var junctions = saltmarket.lines().filter(line => line.starts_with("junction"))
+  var junctions = saltmarket_file.lines().filter(line => line.starts_with("junction"))
   rng.shuffle(edit junctions)
-  others = saltmarket.lines().filter(line => not line.starts_with("junction"))
+  others = saltmarket_file.lines().filter(line => not line.starts_with("junction"))
   later = app.restarted_in(street_file.parse((junctions + others).join("\n")))
   expect later.marks() == app.marks() and later.known_by_name() == app.known_by_name()
 }
@@ -345,7 +344,7 @@ fn App.knowledge(self) -> (Int, Int) {
 test "twelve faultless trips in Saltmarket are all different, and then the longest is set" (
   seed: Int,
 ) {
-  var app = App(street_file.parse(saltmarket), seed)
+  var app = App(saltmarket(), seed)
   expect Set.of(app.drive_faultlessly(12)).size == 12 and app.knowledge() == (12, 12)
   app.start_trip()
   expect app.title() is "Station to Ferry" | "Ferry to Station"
@@ -355,13 +354,13 @@ test "she goes on to the other trips from her logbook, and then to those of a ne
   seed: Int,
   later_seed: Int,
 ) {
-  town = street_file.parse(saltmarket)
+  town = saltmarket()
   var app = App(town, seed)
   first_five = app.drive_faultlessly(5)
   app = app.restarted_in(town, later_seed)
   expect Set.of(first_five + app.drive_faultlessly(7)).size == 12
 
-  grown = street_file.parse("{saltmarket}landmark Zoo: h\nlandmark Bus Stop: a")
+  grown = street_file.parse("{saltmarket_file}landmark Zoo: h\nlandmark Bus Stop: a")
   app = app.restarted_in(grown, later_seed)
   expect app.knowledge() == (12, 20)
   expect app.drive_faultlessly(8).all(title => title.contains("Zoo"))

@@ -1,12 +1,10 @@
 import ./models
-import ./street_file
-
-const saltmarket: Str = embed "../towns/saltmarket.streets"
+import ./towns { letters, saltmarket }
 
 fn way_across_saltmarket(start: Position, destination: JunctionId, vans: List<Van> = []) -> Text? {
-  guide = try Guide.find(Frozen.of(street_file.parse(saltmarket)), destination, vans)
+  guide = try Guide.find(Frozen.of(saltmarket()), destination, vans)
   if not guide.distances.has(start) { return none }
-  guide.shortest_way(start).map(id => "abcdefghijk"[id..id + 1]).join("")
+  letters(guide.shortest_way(start))
 }
 
 test "the shortest way goes round one-way streets, banned turns and vans" {
@@ -20,7 +18,7 @@ test "the shortest way goes round one-way streets, banned turns and vans" {
 }
 
 test "the check refuses distances that are too long, too short or incomplete" {
-  town = street_file.parse(saltmarket)
+  town = saltmarket()
   right = moves.distances_to(town, 0, (_, _) => true)
   start = Position { at: 10 }
   expect passes_check(town, 0, [], right, start, right[start])

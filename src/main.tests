@@ -2,8 +2,7 @@
 import sockets { FakeSignals }
 import system { FakeDisk, FakeEnv, FakeLog, FakeStdin, FakeStdout }
 import unix { FakeTerminal }
-
-const saltmarket: [u8] = embed "../towns/saltmarket.streets"
+import ./towns { saltmarket_file }
 
 with Env = FakeEnv.new(),
   Fs, Disk, FileInfo, FileControl = FakeDisk.new(),
@@ -47,7 +46,7 @@ fn run_with(arguments: Str) -> u8 {
 }
 
 test "a town is read from a street file" {
-  Fs.files["home.streets"] = saltmarket
+  Fs.files["home.streets"] = copy saltmarket_file.bytes
   expect run_with("home.streets") == 0 and Stdout.out.contains("Saltmarket")
 }
 

@@ -1,18 +1,16 @@
 import ./invent
 import ./models
 import ./pictures { Picture }
-import ./street_file
 import ./study { Study }
 import ./town { Point }
-
-const saltmarket: Str = embed "../towns/saltmarket.streets"
+import ./towns { saltmarket }
 
 fn study_map(town: Town, columns: Size, rows: Size) -> Text {
   draw(town, whole_town(town), Overlay { pins: signs_and_landmarks(town) }, columns, rows).text()
 }
 
 test "the map shows names, one-way streets, banned turns and landmarks" {
-  expect study_map(street_file.parse(saltmarket), 60, 13).lines() == [
+  expect study_map(saltmarket(), 60, 13).lines() == [
     "     Station                                  Hospital",
     "    ◆────────────────•────Abbey Rd────•───────────────◆",
     "    │                │                ▲               │",

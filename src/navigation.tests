@@ -3,8 +3,7 @@ import ./invent
 import ./models
 import ./street_file
 import ./town { Point }
-
-const saltmarket: Str = embed "../towns/saltmarket.streets"
+import ./towns { id, letters, saltmarket, saltmarket_file }
 
 // The Crescent leaves Main Road at b, and joins it again at c. Slip Road leaves at 45 degrees.
 const crescent = """
@@ -22,10 +21,6 @@ const crescent = """
   landmark Pier: d
   """
 
-const letters = "abcdefghijk"
-
-fn id(letter: Str) -> JunctionId { letters.find_bytes(letter) else panic("no such junction") }
-
 // Returns the junctions that a call drives to. The destination is d, and `car` is the junction
 // where the car is, after the one that it came from.
 fn roads(file: Str, car: Str, typed: Str) -> Text {
@@ -36,25 +31,25 @@ fn roads(file: Str, car: Str, typed: Str) -> Text {
   }
 
   way = way_for(town, position, id("d"), calls.parse(typed, StreetIndex(town)))
-  way.map(to => letters[to..to + 1]).join("")
+  letters(way)
 }
 
 test roads {
-  saltmarket, "a", "east abbey"       => "b"
-  saltmarket, "ab", "right mill"      => "f"
-  saltmarket, "ab", "right kiln"      => "cdh"
-  saltmarket, "ab", "south kiln"      => "cdh"
-  saltmarket, "ab", "ahead"           => "c"
-  saltmarket, "ab", "ahead abbey"     => "c"
-  saltmarket, "ab", "back"            => "a"
-  saltmarket, "ab", "stop"            => "cd"
-  saltmarket, "hg", "right fish"      => "c"
-  crescent, "ab", "left crescent"     => "e"
-  crescent, "ab", "2nd left crescent" => "cf"
-  crescent, "be", "ahead"             => "f"
-  crescent, "be", "left main"         => "fcd"
-  crescent, "ab", "right slip"        => "cdg"
-  crescent, "ab", "ahead slip"        => "cdg"
+  saltmarket_file, "a", "east abbey"   => "b"
+  saltmarket_file, "ab", "right mill"  => "f"
+  saltmarket_file, "ab", "right kiln"  => "cdh"
+  saltmarket_file, "ab", "south kiln"  => "cdh"
+  saltmarket_file, "ab", "ahead"       => "c"
+  saltmarket_file, "ab", "ahead abbey" => "c"
+  saltmarket_file, "ab", "back"        => "a"
+  saltmarket_file, "ab", "stop"        => "cd"
+  saltmarket_file, "hg", "right fish"  => "c"
+  crescent, "ab", "left crescent"      => "e"
+  crescent, "ab", "2nd left crescent"  => "cf"
+  crescent, "be", "ahead"              => "f"
+  crescent, "be", "left main"          => "fcd"
+  crescent, "ab", "right slip"         => "cdg"
+  crescent, "ab", "ahead slip"         => "cdg"
 }
 
 test "a turning that's forbidden isn't counted" {
@@ -218,7 +213,8 @@ test "in an invented town, any direction that's true of a turning takes it" (see
 
 // Returns whether the last turn of a route is within 60 degrees of a right angle.
 fn ends_in_plain_turn(town: Town, route: [JunctionId]) -> Bool {
-  [.., from, at, to] = route.map(id => town.junctions[id].point) else panic("there's no turn")
+  [.., from, at, to] =
+    route.map(junction => town.junctions[junction].point) else panic("there's no turn")
   (east, north) = (to.east - at.east, to.north - at.north)
   (facing_east, facing_north) = (at.east - from.east, at.north - from.north)
   forward = east * facing_east + north * facing_north
@@ -284,35 +280,35 @@ test "left and right take the legal plain turnings on their side, or else any th
 }
 
 test "a mistake says what's wrong, and where" {
-  expect roads(saltmarket, "a", each("left abbey", "ahead", "back", "stop")) fails Mistake {
+  expect roads(saltmarket_file, "a", each("left abbey", "ahead", "back", "stop")) fails Mistake {
     problem: :needs_compass,
     ..,
   }
 
-  expect roads(saltmarket, "ab", "left quay") fails Mistake {
+  expect roads(saltmarket_file, "ab", "left quay") fails Mistake {
     problem: :street_not_met("The Quay"),
     at: none,
   }
 
-  expect roads(saltmarket, "ab", "left kiln") fails Mistake {
+  expect roads(saltmarket_file, "ab", "left kiln") fails Mistake {
     problem: :other_direction(_),
     at: some(3),
   }
 
-  expect roads(saltmarket, "ab", "2nd right kiln") fails Mistake { problem: :too_few(_), .. }
-  expect roads(saltmarket, "ab", "right fish") fails Mistake {
+  expect roads(saltmarket_file, "ab", "2nd right kiln") fails Mistake { problem: :too_few(_), .. }
+  expect roads(saltmarket_file, "ab", "right fish") fails Mistake {
     problem: :sign(:no_entry, "Fish Street"),
     at: some(2),
   }
 
-  expect roads(saltmarket, "ef", "left fish") fails Mistake {
+  expect roads(saltmarket_file, "ef", "left fish") fails Mistake {
     problem: :sign(:banned_turn, "Fish Street"),
     at: some(6),
   }
 
-  expect roads(saltmarket, "bf", "back") fails Mistake { problem: :sign(:no_entry, _), .. }
-  expect roads(saltmarket, "ba", "ahead") fails Mistake { problem: :street_ends, at: some(0) }
-  expect roads(saltmarket, "ef", "stop") fails Mistake { problem: :destination_not_ahead, .. }
+  expect roads(saltmarket_file, "bf", "back") fails Mistake { problem: :sign(:no_entry, _), .. }
+  expect roads(saltmarket_file, "ba", "ahead") fails Mistake { problem: :street_ends, at: some(0) }
+  expect roads(saltmarket_file, "ef", "stop") fails Mistake { problem: :destination_not_ahead, .. }
 }
 
 test "a sign on the way to a turning stops the call there" {
@@ -323,7 +319,7 @@ test "a sign on the way to a turning stops the call there" {
 }
 
 test "directions name only the turns" {
-  town = street_file.parse(saltmarket)
+  town = saltmarket()
   way = "f g h g c d".words().map(letter => id(letter))
   expect directions(town, Position { at: id("e") }, id("d"), way)
       .map(call => call.text())

@@ -3,12 +3,11 @@ import ./drivers { Moves }
 import ./invent
 import ./models
 import ./street_file
-
-const saltmarket: Str = embed "../towns/saltmarket.streets"
+import ./towns { letters, saltmarket }
 
 // Recites a trip from the Station, at a, to another landmark. "?" asks for a hint.
 fn recite(destination: Str, typed: Str, vans_due: List<RoadCount> = []) -> Recital {
-  town = Frozen.of(street_file.parse(saltmarket))
+  town = Frozen.of(saltmarket())
   to = town.landmarks.first_where(landmark => landmark.name == destination) else fail BadScript {}
   var recital = Recital { ..Recital(town, town.landmarks[0], to), vans_due }
   for part in typed.split(',') {
@@ -24,10 +23,6 @@ fn recite(destination: Str, typed: Str, vans_due: List<RoadCount> = []) -> Recit
 }
 
 data BadScript {}
-
-fn letters(junctions: [JunctionId]) -> Text {
-  junctions.map(id => "abcdefghijk"[id..id + 1]).join("")
-}
 
 fn last_reply(typed: Str) -> Text { recite("Ferry", typed).exchanges.last()?.reply else "" }
 
@@ -198,7 +193,7 @@ test "a van that would cut her off waits for a later road" {
 }
 
 test "half of all trips plan a van, and a quarter of those a second, on any road but the first" {
-  town = Frozen.of(street_file.parse(saltmarket))
+  town = Frozen.of(saltmarket())
   station_to_ferry = Recital(town, town.landmarks[0], town.landmarks[3])
   var rng = random.new(1), trips_with = [0; 3], roads = Set<Int>()
   for _ in 0..4000 {
@@ -359,7 +354,7 @@ test "a van that has been put off comes in a later call" {
 test "no street in an invented town or Saltmarket is long enough for a van to be put off" (
   seed: Int,
 ) {
-  for town in [invent.town_from(seed), street_file.parse(saltmarket)] {
+  for town in [invent.town_from(seed), saltmarket()] {
     for street in town.street_names() {
       ends =
         town.junctions.sum(junction => junction.roads.count((_, road) => road.street == street))

@@ -3,14 +3,8 @@ import ./calls { StreetIndex }
 import ./drivers { Moves }
 import ./invent
 import ./models
-import ./street_file
 import ./town { Town }
-
-const saltmarket: Str = embed "../towns/saltmarket.streets"
-
-fn letters(junctions: [JunctionId]) -> Text {
-  junctions.map(id => "abcdefghijk"[id..id + 1]).join("")
-}
+import ./towns { letters, saltmarket }
 
 // Makes each call in a list such as "east abbey, right mill".
 fn type_calls(edit recital: Recital, typed: Str) {
@@ -20,7 +14,7 @@ fn type_calls(edit recital: Recital, typed: Str) {
 }
 
 fn from_station_to_ferry(typed: Str) -> Review {
-  town = Frozen.of(street_file.parse(saltmarket))
+  town = Frozen.of(saltmarket())
   var recital = Recital(town, town.landmarks[0], town.landmarks[3])
   type_calls(edit recital, typed)
   if not recital.is_over() { recital.give_up() }

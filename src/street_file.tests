@@ -1,6 +1,5 @@
 import ./town { Position }
-
-const saltmarket: Str = embed "../towns/saltmarket.streets"
+import ./towns { saltmarket_file }
 
 // A valid file of five lines.
 const small = """
@@ -22,7 +21,7 @@ fn complaint(text: Str) -> Text {
 fn complaint_after_adding(lines: Str) -> Text { complaint("{small}\n{lines}") }
 
 test "the sample town has its streets, signs and landmarks" {
-  town = parse(saltmarket)
+  town = parse(saltmarket_file)
   (b, c, f, g) = (1, 2, 5, 6)
   expect town.name == "Saltmarket" and town.junctions.size == 11
   expect town.road(b, f)?.street == "Mill Lane" and town.road(b, f)?.metres == 180
@@ -33,7 +32,7 @@ test "the sample town has its streets, signs and landmarks" {
 }
 
 test "a file may come from a Windows editor" {
-  expect parse("\u{feff}" + saltmarket.replace("\n", "\r\n")) == parse(saltmarket)
+  expect parse("\u{feff}" + saltmarket_file.replace("\n", "\r\n")) == parse(saltmarket_file)
 }
 
 test "a street can take several lines, and keeps its first spelling" {

@@ -2,11 +2,10 @@ import ./area { Cell, Projection }
 import ./invent
 import ./models
 import ./street_file
-
-const saltmarket: Str = embed "../towns/saltmarket.streets"
+import ./towns { letters, saltmarket, saltmarket_file }
 
 fn caption_after(topic: Topic, steps: [Int]) -> Text {
-  town = street_file.parse(saltmarket)
+  town = saltmarket()
   var study = Study(town)
   for step in steps { study.step(town, [], topic, step) }
   study.caption
@@ -23,11 +22,10 @@ test caption_after {
 
 // Returns the roads that are picked out, as in "ab bc". The weak junctions are c and f.
 fn roads_after(topic: Topic, steps: [Int]) -> Text {
-  town = street_file.parse(saltmarket)
+  town = saltmarket()
   var study = Study(town)
   for step in steps { study.step(town, [2, 5], topic, step) }
-  letters = "abcdefghijk".char_list()
-  study.overlay(town, [2, 5]).legs.map(leg => "{letters[leg.from]}{letters[leg.to]}").join(" ")
+  study.overlay(town, [2, 5]).legs.map(leg => letters([leg.from, leg.to])).join(" ")
 }
 
 test roads_after {
@@ -40,7 +38,7 @@ test roads_after {
 
 test "a street that's one-way only in part says so" {
   town = street_file.parse(
-    "{saltmarket}\njunction l: 900 0\none-way The Quay: k l\nstreet Dock Road: l h"
+    "{saltmarket_file}\njunction l: 900 0\none-way The Quay: k l\nstreet Dock Road: l h"
   )
   expect street_lesson(town, "The Quay").text
     .starts_with("The Quay is partly one-way, heading east.")

@@ -1,19 +1,14 @@
 import ./models
 import ./street_file
 import ./town { Point }
-
-const saltmarket: Str = embed "../towns/saltmarket.streets"
-
-fn id(letter: Str) -> JunctionId {
-  "abcdefghijk".find_bytes(letter) else panic("no such junction")
-}
+import ./towns { id, saltmarket }
 
 fn trip_across_saltmarket(from: Str, to: Str) -> Trip {
-  Trip.begin(Frozen.of(street_file.parse(saltmarket)), id(from), id(to)) else panic("a trap")
+  Trip.begin(Frozen.of(saltmarket()), id(from), id(to)) else panic("a trap")
 }
 
-fn Trip.drive_through(edit self, letters: Str) {
-  for letter in letters.words() { @drive(id(letter)) }
+fn Trip.drive_through(edit self, route: Str) {
+  for letter in route.words() { @drive(id(letter)) }
 }
 
 test "a roundabout route is accepted, and its extra distance is the driver's" {

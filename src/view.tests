@@ -7,8 +7,7 @@ import ./models
 import ./pictures { Picture }
 import ./recital { Recital }
 import ./street_file
-
-const saltmarket: Str = embed "../towns/saltmarket.streets"
+import ./towns { saltmarket }
 
 const up = "\x1b[A"
 const down = "\x1b[B"
@@ -18,7 +17,7 @@ const escape = "\x1b"
 
 type Learner { app: App, session: ui.Session = ui.Session.new((80, 24)) }
 
-fn in_saltmarket() -> Learner { Learner { app: App(street_file.parse(saltmarket), 1) } }
+fn in_saltmarket() -> Learner { Learner { app: App(saltmarket(), 1) } }
 
 fn Learner.frame_after(edit self, keys: Str) -> Frame {
   @session.send_keys(keys)
@@ -394,7 +393,7 @@ test "a banned turn is drawn in red, and a landmark's ways out in green" {
 }
 
 test "every ban that she steps through is red, and every road that she may drive is green" {
-  var learner = Learner { app: App(each(street_file.parse(saltmarket), invent.town_from(8)), 1) }
+  var learner = Learner { app: App(each(saltmarket(), invent.town_from(8)), 1) }
   learner.press("\r")
   learner.press(escape)
   learner.press("m")
