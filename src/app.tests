@@ -3,7 +3,7 @@ import ./invent
 import ./models
 import ./street_file
 import ./town { JunctionId }
-import ./towns { saltmarket, saltmarket_file }
+import ./towns { saltmarket, saltmarket_file, squareham, straight_street }
 import ./trip { Trip }
 
 fn App.recital(self) -> Recital {
@@ -367,24 +367,10 @@ test "she goes on to the other trips from her logbook, and then to those of a ne
   expect app.knowledge() == (20, 20)
 }
 
-const squareham = """
-  town: Squareham
-  junction a: 0 0
-  junction b: 200 0
-  junction c: 200 200
-  junction d: 0 250
-  street High Street: a b
-  street Mill Lane: b c
-  street Kiln Hill: a d
-  street Park Road: d c
-  landmark Station: a
-  landmark Mill: b
-  landmark Ferry: c
-  """
-
+// These are positions among Squareham's landmarks, once it has a Mill at b.
 const station = 0
-const mill = 1
-const ferry = 2
+const ferry = 1
+const mill = 2
 
 // Starts the trip between these two of the town's landmarks, with no van.
 fn App.start_between(edit self, from: Size, to: Size) {
@@ -393,7 +379,7 @@ fn App.start_between(edit self, from: Size, to: Size) {
 
 // She has driven these trips faultlessly, and then slipped at b from the Station to the Ferry.
 fn after_a_slip_at_b(seed: Int, known: [(Int, Int)]) -> App {
-  var app = App(street_file.parse(squareham), seed)
+  var app = App(street_file.parse(squareham() + "landmark Mill: b"), seed)
   for (from, to) in known {
     app.start_between(from, to)
     app.take_the_best_way()
@@ -445,7 +431,7 @@ test "with twelve landmarks, her first 132 faultless trips all differ, whenever 
   seed: Int,
   before_restart: u8,
 ) {
-  town = street_file.parse(models.straight_street(12))
+  town = street_file.parse(straight_street(12))
   var app = App(town, seed)
   first = app.drive_faultlessly(min(Int(before_restart), 132))
   app = app.restarted_in(town, seed)

@@ -4,9 +4,10 @@ import ./dispatcher { Dispatcher }
 import ./fare { Ends }
 import ./invent
 import ./models
-import ./pupils { Lessons, Slips, all_trips, junctions_on, pupil_in, ribbon }
+import ./pupils { Lessons, Slips, all_trips, junctions_on, pupil_in }
 import ./street_file
 import ./town { Point }
+import ./towns { ribbon }
 
 test "a large town offers the eight landmarks nearest the weakest junction, and the last two" (
   seed: Int,

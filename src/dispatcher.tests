@@ -1,8 +1,9 @@
 import ./invent
 import ./models
-import ./pupils { Lessons, Slips, junctions_on, pupil_in, ribbon }
+import ./pupils { Lessons, Slips, junctions_on, pupil_in }
 import ./street_file
 import ./town { JunctionId, Landmark }
+import ./towns { ribbon }
 
 test "the next trip goes through a weak junction, if any trip does" (seed: Int, choice: u8) {
   town = Frozen.of(invent.town_from(seed))

@@ -5,28 +5,14 @@ import server/scenarios {
 }
 import ./invent
 import ./main
-import ./models
-
-const squareham = """
-  town: Squareham
-  junction a: 0 0
-  junction b: 200 0
-  junction c: 200 200
-  junction d: 0 250
-  street High Street: a b
-  street Mill Lane: b c
-  street Kiln Hill: a d
-  street Park Road: d c
-  landmark Station: a
-  landmark Ferry: c
-  """
+import ./towns { squareham, straight_street }
 
 // With this seed, the first trip is from the Station to the Ferry, and no trip here has a van.
 fn in_scene(scene: fn()) {
   scenarios.run(
     () => main.run(seed: 4),
     autostart: false,
-    files: [("square", squareham)],
+    files: [("square", squareham())],
     scene: scene,
   )
 }
@@ -85,7 +71,7 @@ test "a logbook is refused in another town, and its own is named" with scenarios
     start("--town 8 --log bob").quit()
     start("square --log ann").quit()
     name = "{invent.town_from(8).name} (town 8)"
-    write_file("namesake", squareham.replace("Squareham", name))
+    write_file("namesake", squareham().replace("Squareham", name))
     for town in ["--town 9", "square", "namesake"] {
       expect refusal("{town} --log bob") == "it's for {name}"
     }
@@ -96,7 +82,7 @@ test "a logbook is refused in another town, and its own is named" with scenarios
   })
 }
 
-const nameless = squareham.replace("town: Squareham\n", "")
+const nameless = squareham().replace("town: Squareham\n", "")
 const needs_a_name = "the street file needs a `town:` line"
 
 test "a street file with no town line can't begin a logbook, but works without one" with scenarios {
@@ -262,7 +248,7 @@ fn Running.drive_there_and_back(self, between: fn()) {
 test "a mark follows its junction's name, and waits while that's gone" with scenarios {
   in_scene(() => {
     slip_at_b_and_be_killed()
-    lines = squareham.replace("b: 200 0", "b: 210 0").lines().map(line => "{line}\n")
+    lines = squareham().replace("b: 200 0", "b: 210 0").lines().map(line => "{line}\n")
     corrected = (lines[..1] + lines[1..5].reversed() + lines[5..]).join("")
     write_file("square", corrected)
     moved = with_logbook()
@@ -404,7 +390,7 @@ fn Running.drive_between_stops(self) -> (Int, Int) {
 
 test "from one evening to the next, she's set every trip once before any again" with scenarios {
   in_scene(() => {
-    write_file("long", models.straight_street(4))
+    write_file("long", straight_street(4))
     var driven = Set<(Int, Int)>()
     for count in [5, 6, 1] {
       program = start("long --log ann")

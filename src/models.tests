@@ -39,33 +39,6 @@ pub fn drivable_tangle(seed: u32, width: Int = 100) -> Town {
   }
 }
 
-// Returns the street file of one two-way street, with a landmark at each of its junctions.
-pub fn straight_street(length: Int) -> Text {
-  var text = "town: Longton\n"
-  for i in 0..length {
-    text.add("junction j{i}: {i * 100} 0\nlandmark Stop {i}: j{i}\n")
-    if i > 0 { text.add("street Long Road: j{i - 1} j{i}\n") }
-  }
-
-  text
-}
-
-// Returns the streets of a street file, with junctions `x,y` that are 100 m apart, and `0,0` in the
-// south-west. Each column is a two-way Avenue, and each row a two-way Street.
-pub fn grid(columns: Size, rows: Size) -> Text {
-  var text = ""
-  for x in 0..columns {
-    for y in 0..rows { text.add("junction {x},{y}: {x * 100} {y * 100}\n") }
-    text.add("street Avenue {x}: {List.filled_by(rows, y => "{x},{y}").join(" ")}\n")
-  }
-
-  for y in 0..rows {
-    text.add("street Street {y}: {List.filled_by(columns, x => "{x},{y}").join(" ")}\n")
-  }
-
-  text
-}
-
 // Returns the route's length, or none if it isn't connected or disobeys a sign.
 pub fn legal_length(town: Town, route: [JunctionId]) -> Int? {
   var metres = 0

@@ -3,8 +3,6 @@ import random { Rng }
 import ./coach { Coach, Weakness }
 import ./fare { Ends, Fare }
 import ./guide { Guide }
-import ./models
-import ./street_file
 import ./town { JunctionId, Position, Town }
 import ./trip { Trip }
 
@@ -12,10 +10,6 @@ import ./trip { Trip }
 pub fn junctions_on(town: Frozen<Town>, fare: Fare) -> List<JunctionId> {
   trip = Trip.begin(town, fare.from.at, fare.to.at) else panic("a trap")
   ([fare.from.at] + trip.shortest_route()).filter(at => at != fare.to.at)
-}
-
-pub fn ribbon(length: Int) -> Frozen<Town> {
-  Frozen.of(street_file.parse(models.straight_street(length)))
 }
 
 // Returns each trip in town, and the junctions that its shown route drives on from.

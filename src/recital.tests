@@ -3,7 +3,7 @@ import ./drivers { Moves }
 import ./invent
 import ./models
 import ./street_file
-import ./towns { letters, saltmarket }
+import ./towns { fork_town, letters, loop_town, saltmarket }
 
 // Recites a trip from the Station, at a, to another landmark. "?" asks for a hint.
 fn recite(destination: Str, typed: Str, vans_due: List<RoadCount> = []) -> Recital {
@@ -278,17 +278,7 @@ test "after any guesses among many vans, the hints lead her home" (seed: Int, gu
 }
 
 test "a van blocks a gentle fork like any other turning" {
-  town = Frozen.of(street_file.parse("""
-    junction a: 0 0
-    junction b: 0 200
-    junction c: 0 400
-    junction d: -70 400
-    street High Street: a b c
-    street Mill Lane: b d
-    street Park Road: c d
-    landmark Station: a
-    landmark Ferry: d
-    """))
+  town = Frozen.of(street_file.parse(fork_town() + "street Park Road: c d"))
   var recital = Recital { ..Recital(town, town.landmarks[0], town.landmarks[1]), vans_due: [1] }
   for typed in ["north high", "left mill", "left mill"] {
     recital.call(calls.parse(typed, StreetIndex(town)))
@@ -299,18 +289,8 @@ test "a van blocks a gentle fork like any other turning" {
 }
 
 test "so it does when a sign forbids the plain turning further on" {
-  town = Frozen.of(street_file.parse("""
-    junction a: 0 0
-    junction b: 200 0
-    junction c: 600 0
-    junction d: 600 150
-    street High Street: a b c
-    street Mill Lane: b d c
-    street Park Road: a d
-    no-turn: b c d
-    landmark Station: a
-    landmark Ferry: d
-    """))
+  file = loop_town("street Mill Lane: b d c") + "street Park Road: a d\nno-turn: b c d"
+  town = Frozen.of(street_file.parse(file))
   var recital = Recital { ..Recital(town, town.landmarks[0], town.landmarks[1]), vans_due: [1] }
   for typed in ["east high", "left mill", "left mill"] {
     recital.call(calls.parse(typed, StreetIndex(town)))

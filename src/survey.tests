@@ -1,5 +1,4 @@
-import ./models
-import ./street_file
+import ./towns { ribbon }
 
 // No town here has this junction. A search replaces the one before it, and so loses this mark.
 const mark = 99
@@ -14,7 +13,7 @@ fn Survey.look_for(edit self, town: Town, at: JunctionId, first_start: Int = 20)
 }
 
 test "a search stops at the first trip, and doesn't go over the same ground again" {
-  town = street_file.parse(models.straight_street(40))
+  town = ribbon(40)
   var survey = Survey()
   expect survey.look_for(town, 25) == ((20, 26), 27)
   expect survey.look_for(town, 5) == (none, 13)
@@ -23,14 +22,14 @@ test "a search stops at the first trip, and doesn't go over the same ground agai
 }
 
 test "nor over what the search for a trip through each junction ruled out" {
-  town = street_file.parse(models.straight_street(40))
+  town = ribbon(40)
   var survey = Survey()
   survey.cover_town(town)
   expect survey.look_for(town, 0) == (none, 39)
 }
 
 test "a search goes back to just the destinations of trips that have become wanted" {
-  town = street_file.parse(models.straight_street(40))
+  town = ribbon(40)
   var survey = Survey()
   expect survey.look_for(town, 5) == (none, 40)
   expect survey.look_for(town, 5, first_start: 19) == (none, 20)

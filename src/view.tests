@@ -3,11 +3,10 @@ import extra/term_ui as ui
 import extra/tui { Color, Frame }
 import ./area { Cell }
 import ./invent
-import ./models
 import ./pictures { Picture }
 import ./recital { Recital }
 import ./street_file
-import ./towns { saltmarket }
+import ./towns { fork_town, grid, loop_town, saltmarket, squareham }
 
 const up = "\x1b[A"
 const down = "\x1b[B"
@@ -230,23 +229,6 @@ test "the help for calls still fits when the conversation gets a scroll bar" {
   expect screen.contains("┃") and screen.contains("So do right and ahead")
 }
 
-// The shortest route that's shown goes by b, and the other side of the block is by d.
-fn square_town(d: Str = "0 200") -> Text {
-  """
-    junction a: 0 0
-    junction b: 200 0
-    junction c: 200 200
-    junction d: {d}
-    street High Street: a b
-    street Mill Lane: b c
-    street Kiln Hill: a d
-    street Park Road: d c
-    landmark Station: a
-    landmark Ferry: c
-
-    """
-}
-
 // With this seed, the first trip is from the Station to the Ferry, and the first three have no van.
 fn setting_off_in(file: Str) -> Learner {
   var learner = Learner { app: App(street_file.parse(file), 4) }
@@ -256,7 +238,7 @@ fn setting_off_in(file: Str) -> Learner {
 
 // She's at the review of her first trip, with b as her only weak junction.
 fn after_a_slip_in_the_square() -> Learner {
-  var learner = setting_off_in(square_town())
+  var learner = setting_off_in(squareham(d: "0 200"))
   learner.press("east High Street\rright Mill Lane\rleft Mill Lane\r\r")
   expect learner.app.coach.weakest_first() == [1]
   learner
@@ -287,7 +269,7 @@ test "a trip with a hint doesn't mend a junction that she went round" {
 }
 
 fn review_by_way_of(d: Str) -> Text {
-  var learner = setting_off_in(square_town(d))
+  var learner = setting_off_in(squareham(d))
   learner.press("north Kiln Hill\rright Park Road\r\r")
 }
 
@@ -302,21 +284,6 @@ test "21 m out of her way is a slip" {
   review = review_by_way_of("1 221")
   expect review.contains("Route accepted. Extra distance: 21 m.")
   expect review.contains("! Practise the corner of High Street and Kiln Hill.")
-}
-
-// High Street runs north through b, where Mill Lane leaves it for the Ferry at d.
-fn fork_town(d: Str = "-70 400") -> Text {
-  """
-    junction a: 0 0
-    junction b: 0 200
-    junction c: 0 400
-    junction d: {d}
-    street High Street: a b c
-    street Mill Lane: b d
-    landmark Station: a
-    landmark Ferry: d
-
-    """
 }
 
 fn Learner.recital(self) -> Recital {
@@ -357,10 +324,10 @@ test "a gentle fork is passed for a plain left turn into the same street" {
   expect learner.recital().trip.route == [1, 2, 4, 5]
 }
 
-fn square_town_with_ban() -> Text { square_town("0 250") + "no-turn: a b c" }
+fn squareham_with_ban() -> Text { squareham() + "no-turn: a b c" }
 
 test "the map keeps the ban that caught her out, with the weak junction's mark beside it" {
-  var learner = setting_off_in(square_town_with_ban())
+  var learner = setting_off_in(squareham_with_ban())
   expect learner.press("east High Street\rleft Mill Lane\r").contains("A sign bans that turn")
   learner.press(escape)
   expect learner.press("m").contains("─⊘!")
@@ -381,7 +348,7 @@ fn colors_of(frame: Frame, texts: [Str]) -> List<Color> {
 const heavy_marks: [Str; 3] = ["━", "┃", "●"]
 
 test "a banned turn is drawn in red, and a landmark's ways out in green" {
-  var learner = Learner { app: App(street_file.parse(square_town_with_ban()), 1) }
+  var learner = Learner { app: App(street_file.parse(squareham_with_ban()), 1) }
   ban = learner.frame_after("b")
   for mark in ["━", "━►", "┃", "▲", "High St━", "Mill Ln"] {
     expect colors_of(ban, [mark]) == [:red]
@@ -404,7 +371,7 @@ test "every ban that she steps through is red, and every road that she may drive
 }
 
 test "a mark on the map has the colour that the legend gives it, beside a ban too" {
-  var learner = setting_off_in(square_town_with_ban())
+  var learner = setting_off_in(squareham_with_ban())
   learner.press("east High Street\rleft Mill Lane\r")
   learner.press(escape)
   frame = learner.frame_after("m")
@@ -433,7 +400,7 @@ test "Esc goes back from her progress to the screen that she came from, as it wa
 }
 
 test "before any trip, her progress is noughts and dashes" {
-  var learner = Learner { app: App(street_file.parse(square_town()), 1) }
+  var learner = Learner { app: App(street_file.parse(squareham(d: "0 200")), 1) }
   expect plain_lines(learner.press("p"))[2..6] == [
     "0 trips, 0 arrived, 0 faultless",
     "Knows 0 of 2 trips",
@@ -443,7 +410,7 @@ test "before any trip, her progress is noughts and dashes" {
 }
 
 test "her progress lists her trips, newest first" {
-  var learner = setting_off_in(square_town("0 250"))
+  var learner = setting_off_in(squareham())
   learner.press("n kiln\rr park\r\r\re high\rl mill\r\r\r" + escape)
   expect plain_lines(learner.press("p"))[2..10] == [
     "3 trips, 2 arrived, 1 faultless",
@@ -459,7 +426,10 @@ test "her progress lists her trips, newest first" {
 
 test "a long list of trips scrolls, and long names are shown whole" {
   name = "The Old Corn Exchange and Assembly Rooms"
-  var learner = Learner { app: App(street_file.parse(square_town().replace("Station", name)), 4) }
+  var learner = Learner {
+    app: App(street_file.parse(squareham(d: "0 200").replace("Station", name)), 4),
+  }
+
   for _ in 0..30 { learner.press("\r" + escape) }
   screen = learner.press("p")
   expect screen.contains("Trip 30 ") and not screen.contains("Trip 1 ")
@@ -474,7 +444,7 @@ test "x does nothing unless a weak junction is chosen on the map" {
 }
 
 test "x clears the chosen mark and no other, and changes no past trip" {
-  var learner = setting_off_in(square_town())
+  var learner = setting_off_in(squareham(d: "0 200"))
   learner.press("?east High Street\rright Mill Lane\rleft Mill Lane\r\r")
   progress = learner.press("mp")
   learner.press(escape)
@@ -489,7 +459,7 @@ test "x clears the chosen mark and no other, and changes no past trip" {
 }
 
 fn grid_town(columns: Size, rows: Size, station: Str, ferry: Str) -> Text {
-  models.grid(columns, rows) + "landmark Station: {station}\nlandmark Ferry: {ferry}\n"
+  grid(columns, rows) + "landmark Station: {station}\nlandmark Ferry: {ferry}\n"
 }
 
 // Returns the cells of A and B on the review's left card, and then on its right.
@@ -574,20 +544,6 @@ test "a chosen street is picked out in every row of a crowded grid" {
   top = picture.picked_out(:green).keys().first() else panic("none of the street is picked out")
   expect picture.picked_out(:green).all(cell => cell.column == top.column)
   expect cells_north_of(Cell { ..top, row: 19 }, 17).all(cell => picture.has_line_at(cell, :green))
-}
-
-// Mill Lane forks gently to the left at b, and comes back into High Street at c, by way of d.
-fn loop_town(mill_lane: Str) -> Text {
-  """
-    junction a: 0 0
-    junction b: 200 0
-    junction c: 600 0
-    junction d: 600 150
-    street High Street: a b c
-    {mill_lane}
-    landmark Station: a
-    landmark Ferry: d
-    """
 }
 
 test "a gentle fork is taken when a sign forbids the plain left turn further on" {
