@@ -1,10 +1,9 @@
-import ./drivers { Move }
+import ./drivers { Move, junctions_on }
 import ./invent
 import ./models
 import ./street_file
 import ./town { JunctionId }
 import ./towns { saltmarket, saltmarket_file, squareham, straight_street }
-import ./trip { Trip }
 
 fn App.recital(self) -> Recital {
   :reciting(recital) = @screen else panic("there's no trip")
@@ -75,12 +74,6 @@ test "she can't go back to the map in the middle of a trip" {
   expect app.screen is :reciting(_)
 }
 
-// Returns the junctions that a perfect driver drives on from.
-fn junctions_between(town: Frozen<Town>, from: JunctionId, to: JunctionId) -> List<JunctionId> {
-  trip = Trip.begin(town, from, to) else panic("a trap")
-  ([from] + trip.shortest_route()).filter(at => at != to)
-}
-
 test "a trip counts towards the junctions that it was set for, unless she slips or meets a van" (
   seed: Int,
 ) {
@@ -94,7 +87,7 @@ test "a trip counts towards the junctions that it was set for, unless she slips 
     app.end_trip()
 
     has_met_van = ended.exchanges.any(exchange => exchange.tone is :blocked)
-    for at in junctions_between(app.town, ended.from.at, ended.to.at) {
+    for at in junctions_on(app.town, (ended.from.at, ended.to.at)) {
       if ended.slips.has(at) or not owed.has(at) { continue }
       is_pass = drivers.route_of(ended).has(at) or not (needs_hint or has_met_van)
       expect (app.coach.weakness.get(at) else 0) == owed[at] - if is_pass { 1 } else { 0 }
@@ -113,7 +106,7 @@ test "over a whole session, weak junctions come and go, and shape each trip" (
   var on_some_trip = Set<JunctionId>()
   for from in app.town.landmarks {
     for to in app.town.landmarks {
-      on_some_trip.extend(junctions_between(app.town, from.at, to.at))
+      on_some_trip.extend(junctions_on(app.town, (from.at, to.at)))
     }
   }
 
@@ -133,7 +126,7 @@ test "over a whole session, weak junctions come and go, and shape each trip" (
 
     app.end_trip()
     route = drivers.route_of(ended)
-    set_for = junctions_between(app.town, ended.from.at, ended.to.at)
+    set_for = junctions_on(app.town, (ended.from.at, ended.to.at))
     has_met_van = ended.exchanges.any(exchange => exchange.tone is :blocked)
     counts_in_full = route.last() == ended.to.at and ended.slips.is_empty() and not has_met_van
     for at in 0..owed.size {
@@ -143,7 +136,7 @@ test "over a whole session, weak junctions come and go, and shape each trip" (
     }
 
     app.start_trip()
-    next = junctions_between(app.town, app.recital().from.at, app.recital().to.at)
+    next = junctions_on(app.town, (app.recital().from.at, app.recital().to.at))
     expect next.any(at => owed[at] > 0) == on_some_trip.any(at => owed[at] > 0)
   }
 }
@@ -204,7 +197,7 @@ fn App.go_out(edit self, outing: Outing) {
 // Returns the weakness on the trip that's set, whether it's a repeat, and whether it's long enough.
 fn App.merit_of_trip(self) -> (Int, Bool, Bool) {
   (from, to) = (@recital().from.at, @recital().to.at)
-  junctions = junctions_between(@town, from, to)
+  junctions = junctions_on(@town, (from, to))
   is_repeat = @logbook.trips().last() is some(last)
     and (last.from.junction, last.to.junction)
       == (@town.junction_name(from), @town.junction_name(to))

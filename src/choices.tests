@@ -1,10 +1,11 @@
 // These set trips in towns with more landmarks than a shortlist holds.
 import ./coach { Weakness }
 import ./dispatcher { Dispatcher }
+import ./drivers { junctions_on }
 import ./fare { Ends }
 import ./invent
 import ./models
-import ./pupils { Lessons, Slips, all_trips, junctions_on, pupil_in }
+import ./pupils { Lessons, Slips, all_trips, pupil_in }
 import ./street_file
 import ./town { Point }
 import ./towns { ribbon }
@@ -26,7 +27,7 @@ test "that holds in a town with many landmarks" (seed: Int, choice: u8) {
   weak = Int(choice) % 40
   var dispatcher = Dispatcher(town), coach = Coach(), rng = random.new(seed)
   coach.record(Set(), Set.of([weak]))
-  expect junctions_on(town, dispatcher.next_fare(edit coach, edit rng)).has(weak)
+  expect junctions_on(town, dispatcher.next_fare(edit coach, edit rng).ends()).has(weak)
 }
 
 const middle_of_bypass = 1
@@ -50,7 +51,7 @@ test "a slip on the last trip is practised, though the landmarks near it all lea
   var dispatcher = Dispatcher(town), rng = random.new(seed)
   var coach = Coach(last_fare: each(Fare { from: depot, to: pier }, Fare { from: pier, to: depot }))
   coach.record(Set(), Set.of([middle_of_bypass]))
-  expect junctions_on(town, dispatcher.next_fare(edit coach, edit rng)).has(middle_of_bypass)
+  expect junctions_on(town, dispatcher.next_fare(edit coach, edit rng).ends()).has(middle_of_bypass)
 }
 
 // A ribbon of 40 landmarks, with a dead end beside the first. No trip goes down that.
@@ -66,7 +67,7 @@ test "a slip in a dead end doesn't keep her from a weak junction across town" {
   var dispatcher = Dispatcher(town), coach = Coach(), rng = random.new(1)
   coach.record(Set(), Set.of([dead_end, 30]))
   coach.record(Set(), Set.of([dead_end]))
-  expect junctions_on(town, dispatcher.next_fare(edit coach, edit rng)).has(30)
+  expect junctions_on(town, dispatcher.next_fare(edit coach, edit rng).ends()).has(30)
 }
 
 test "nor does it keep every later trip in that corner of the town" {
@@ -111,7 +112,7 @@ test "in a large town, a trip goes through a weak junction exactly if any trip c
     }
 
     weak = coach.weakest_first()
-    passed = junctions_on(town, dispatcher.next_fare(edit coach, edit rng))
+    passed = junctions_on(town, dispatcher.next_fare(edit coach, edit rng).ends())
     expect weak.any(at => passed.has(at)) == weak.any(at => on_some_trip.has(at))
     coach.record(Set.of(passed), Set())
   }
@@ -131,14 +132,14 @@ test "the search of the whole town agrees with the route that each trip shows" (
   survey.cover_town(town)
   trips = survey.trips_through else panic("the town wasn't covered")
   expect Set.of(trips.keys()) == junctions_on_some_trip(town)
-  for at, fare in trips { expect junctions_on(town, fare).has(at) }
+  for at, fare in trips { expect junctions_on(town, fare.ends()).has(at) }
 }
 
 test "a trip is found for a weak junction that no landmark near it leads through" (seed: Int) {
   town = bypass_beside_shops()
   var dispatcher = Dispatcher(town), coach = Coach(), rng = random.new(seed)
   coach.record(Set(), Set.of([middle_of_bypass]))
-  expect junctions_on(town, dispatcher.next_fare(edit coach, edit rng)).has(middle_of_bypass)
+  expect junctions_on(town, dispatcher.next_fare(edit coach, edit rng).ends()).has(middle_of_bypass)
 }
 
 test "the last trip that she doesn't know is found among many landmarks" (seed: Int) {
@@ -190,7 +191,7 @@ test "so is one that she slips on after the town was searched" (seed: Int) {
   var dispatcher = Dispatcher(town)
   var coach = coach_on_ribbon(town, [(20, 30)])
   var rng = random.new(seed)
-  expect junctions_on(town, dispatcher.next_fare(edit coach, edit rng)).has(5)
+  expect junctions_on(town, dispatcher.next_fare(edit coach, edit rng).ends()).has(5)
   coach.record_attempt((0, 35), is_faultless: false)
   expect dispatcher.next_fare(edit coach, edit rng).ends() == (0, 35)
 }

@@ -1,6 +1,7 @@
+import ./drivers { junctions_on }
 import ./invent
 import ./models
-import ./pupils { Lessons, Slips, junctions_on, pupil_in }
+import ./pupils { Lessons, Slips, pupil_in }
 import ./street_file
 import ./town { JunctionId, Landmark }
 import ./towns { ribbon }
@@ -12,10 +13,11 @@ test "the next trip goes through a weak junction, if any trip does" (seed: Int, 
   _ = dispatcher.next_fare(edit coach, edit rng)
   coach.record(Set(), Set.of([weak]))
   is_possible = town.landmarks.any(from => {
-    town.landmarks.any(to => junctions_on(town, Fare { from, to }).has(weak))
+    town.landmarks.any(to => junctions_on(town, (from.at, to.at)).has(weak))
   })
 
-  expect junctions_on(town, dispatcher.next_fare(edit coach, edit rng)).has(weak) == is_possible
+  expect junctions_on(town, dispatcher.next_fare(edit coach, edit rng).ends()).has(weak)
+    == is_possible
 }
 
 test "with nothing weak, trips vary and are worth reciting" {
@@ -23,7 +25,7 @@ test "with nothing weak, trips vary and are worth reciting" {
   var dispatcher = Dispatcher(town), coach = Coach(), rng = random.new(1)
   fares = List.filled_by(20, _ => dispatcher.next_fare(edit coach, edit rng))
   expect Set.of(fares).size >= 10
-  expect fares.all(fare => junctions_on(town, fare).size >= worthwhile_roads)
+  expect fares.all(fare => junctions_on(town, fare.ends()).size >= worthwhile_roads)
   for i in 1..fares.size { expect fares[i] != fares[i - 1] }
 }
 
@@ -71,7 +73,7 @@ test "trip after trip, the choice follows the rules" (seed: u32, lessons: Lesson
   trips = town.landmarks
     .flat_map(from => town.landmarks.map(to => Fare { from, to }))
     .filter(fare => fare.from.at != fare.to.at)
-    .map(fare => ((fare.from.at, fare.to.at), junctions_on(town, fare)))
+    .map(fare => ((fare.from.at, fare.to.at), junctions_on(town, fare.ends())))
 
   var dispatcher = Dispatcher(town)
   var coach = Coach()
@@ -81,7 +83,7 @@ test "trip after trip, the choice follows the rules" (seed: u32, lessons: Lesson
   for lesson in lessons {
     fare = dispatcher.next_fare(edit coach, edit rng)
     ends = (fare.from.at, fare.to.at)
-    passed = junctions_on(town, fare)
+    passed = junctions_on(town, fare.ends())
     most_on_another = trips
         .filter(trip => last != trip.0)
         .map(trip => trip.1.sum(at => owed[at]))

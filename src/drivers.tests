@@ -1,9 +1,11 @@
 // Learners for tests to send on a trip.
-import ./calls { Call }
+import ./calls { Call, StreetIndex }
+import ./fare { Ends }
 import ./models
 import ./navigation
 import ./recital { Recital }
-import ./town { JunctionId }
+import ./town { JunctionId, Town }
+import ./trip { Trip }
 
 // What a learner does next. A choice picks among the roads that the signs allow.
 pub type Move = best | wander(u8)
@@ -33,4 +35,23 @@ pub fn call_for(recital: Recital, move: Move) -> Call {
     recital,
     if move is :best { recital.trip.way_on() } else { [next_junction(recital, move)] },
   )
+}
+
+// Makes each call in a list such as "east abbey, right mill". "?" asks for a hint. It panics if the
+// trip is over before the list is.
+pub fn type_calls(edit recital: Recital, typed: Str) {
+  for part in typed.split(',') {
+    if part.trim() == "?" {
+      recital.ask_for_hint()
+    } else if not part.is_blank() {
+      recital.call(calls.parse(part, StreetIndex(recital.town())))
+    }
+  }
+}
+
+// Returns the junctions that a perfect driver drives on from.
+pub fn junctions_on(town: Frozen<Town>, ends: Ends) -> List<JunctionId> {
+  (from, to) = ends
+  trip = Trip.begin(town, from, to) else panic("a trap")
+  ([from] + trip.shortest_route()).filter(at => at != to)
 }

@@ -1,16 +1,9 @@
 // A slow model of the choice of the next trip, and what its tests share.
 import random { Rng }
 import ./coach { Coach, Weakness }
-import ./fare { Ends, Fare }
+import ./fare { Ends }
 import ./guide { Guide }
 import ./town { JunctionId, Position, Town }
-import ./trip { Trip }
-
-// Returns the junctions that a perfect driver drives on from.
-pub fn junctions_on(town: Frozen<Town>, fare: Fare) -> List<JunctionId> {
-  trip = Trip.begin(town, fare.from.at, fare.to.at) else panic("a trap")
-  ([fare.from.at] + trip.shortest_route()).filter(at => at != fare.to.at)
-}
 
 // Returns each trip in town, and the junctions that its shown route drives on from.
 pub fn all_trips(town: Frozen<Town>) -> Map<Ends, List<JunctionId>> {

@@ -1,28 +1,23 @@
-import ./calls { StreetIndex }
-import ./drivers { Moves }
+import ./drivers { Moves, type_calls }
 import ./invent
 import ./models
 import ./street_file
 import ./towns { fork_town, letters, loop_town, saltmarket }
 
-// Recites a trip from the Station, at a, to another landmark. "?" asks for a hint.
-fn recite(destination: Str, typed: Str, vans_due: List<RoadCount> = []) -> Recital {
-  town = Frozen.of(saltmarket())
-  to = town.landmarks.first_where(landmark => landmark.name == destination) else fail BadScript {}
-  var recital = Recital { ..Recital(town, town.landmarks[0], to), vans_due }
-  for part in typed.split(',') {
-    if recital.is_over() { fail BadScript {} }
-    if part == "?" {
-      recital.ask_for_hint()
-    } else {
-      recital.call(calls.parse(part, StreetIndex(town)))
-    }
-  }
-
-  recital
+// Begins the trip from a town's first landmark to its second.
+fn first_trip(town: Frozen<Town>, take vans_due: List<RoadCount> = []) -> Recital {
+  Recital { ..Recital(town, town.landmarks[0], town.landmarks[1]), vans_due }
 }
 
-data BadScript {}
+// Recites a trip across Saltmarket, from the Station, at a, to another landmark.
+fn recite(destination: Str, typed: Str, vans_due: List<RoadCount> = []) -> Recital {
+  town = Frozen.of(saltmarket())
+  to = town.landmarks.first_where(landmark => landmark.name == destination)
+    else panic("no such landmark")
+  var recital = Recital { ..Recital(town, town.landmarks[0], to), vans_due }
+  type_calls(edit recital, typed)
+  recital
+}
 
 fn last_reply(typed: Str) -> Text { recite("Ferry", typed).exchanges.last()?.reply else "" }
 
@@ -95,7 +90,7 @@ test "a call is a slip exactly where it has first made her trip over 20 m longer
 ) {
   // Among the smaller blocks, it can take several roads to lose 20 m.
   town = Frozen.of(models.drivable_tangle(seed, width: each(4, 10, 100)))
-  var recital = Recital { ..Recital(town, town.landmarks[0], town.landmarks[1]), vans_due: [1, 2] }
+  var recital = first_trip(town, vans_due: [1, 2])
   var expected = Set<JunctionId>()
   for (move, further) in moves {
     if recital.is_over() { break }
@@ -124,8 +119,8 @@ fn beside_a_bypass(typed: Str) -> Recital {
   }
 
   town = Frozen.of(street_file.parse(text + "landmark Inn: s\nlandmark Pier: j4"))
-  var recital = Recital(town, town.landmarks[0], town.landmarks[1])
-  for part in typed.split(',') { recital.call(calls.parse(part, StreetIndex(town))) }
+  var recital = first_trip(town)
+  type_calls(edit recital, typed)
   recital
 }
 
@@ -187,7 +182,7 @@ test "a van that would cut her off waits for a later road" {
     landmark Inn: s
     landmark Pier: c
     """))
-  var recital = Recital { ..Recital(town, town.landmarks[0], town.landmarks[1]), vans_due: [1] }
+  var recital = first_trip(town, vans_due: [1])
   follow_hints(edit recital)
   expect drivers.vans_of(recital) == [(2, 3)] and recital.trip.route == [1, 2, 4, 3]
 }
@@ -218,7 +213,7 @@ test "a van comes on the first road that it may, once it's due" (
 ) {
   town = Frozen.of(models.drivable_tangle(seed))
   vans_due = plan.map(roads => RoadCount(1 + Int(roads) % 3))
-  var recital = Recital { ..Recital(town, town.landmarks[0], town.landmarks[1]), vans_due }
+  var recital = first_trip(town, vans_due)
   var route: List<JunctionId> = [0], vans = List<(JunctionId, JunctionId)>()
   for move in moves {
     if recital.is_over() { break }
@@ -249,7 +244,7 @@ test "about half of all trips meet a van" {
   var rng = random.new(1), with_vans = 0
   for seed in 0..100 {
     town = Frozen.of(invent.town_from(seed))
-    var recital = Recital(town, town.landmarks[0], town.landmarks[1])
+    var recital = first_trip(town)
     recital.plan_vans(edit rng)
     follow_hints(edit recital)
     if not recital.trip.guide.vans.is_empty() { with_vans += 1 }
@@ -264,8 +259,7 @@ test "after any guesses among many vans, the hints lead her home" (seed: Int, gu
   town = Frozen.of(models.tangle(seed))
   if not models.can_always_reach(town, 1) { return }
   streets = town.street_names()
-  var recital = Recital(town, town.landmarks[0], town.landmarks[1])
-  recital.vans_due = [1, 1, 2, 2, 3, 5]
+  var recital = first_trip(town, vans_due: [1, 1, 2, 2, 3, 5])
   for (direction, choice) in guesses {
     if recital.is_over() { break }
     recital.call(:turn(calls.Turning { direction, street: streets[Int(choice) % streets.size] }))
@@ -279,11 +273,8 @@ test "after any guesses among many vans, the hints lead her home" (seed: Int, gu
 
 test "a van blocks a gentle fork like any other turning" {
   town = Frozen.of(street_file.parse(fork_town() + "street Park Road: c d"))
-  var recital = Recital { ..Recital(town, town.landmarks[0], town.landmarks[1]), vans_due: [1] }
-  for typed in ["north high", "left mill", "left mill"] {
-    recital.call(calls.parse(typed, StreetIndex(town)))
-  }
-
+  var recital = first_trip(town, vans_due: [1])
+  type_calls(edit recital, "north high,left mill,left mill")
   expect recital.exchanges.map(exchange => exchange.tone) == [:accepted, :blocked, :blocked]
   expect recital.trip.route == [1] and recital.slips.is_empty()
 }
@@ -291,11 +282,8 @@ test "a van blocks a gentle fork like any other turning" {
 test "so it does when a sign forbids the plain turning further on" {
   file = loop_town("street Mill Lane: b d c") + "street Park Road: a d\nno-turn: b c d"
   town = Frozen.of(street_file.parse(file))
-  var recital = Recital { ..Recital(town, town.landmarks[0], town.landmarks[1]), vans_due: [1] }
-  for typed in ["east high", "left mill", "left mill"] {
-    recital.call(calls.parse(typed, StreetIndex(town)))
-  }
-
+  var recital = first_trip(town, vans_due: [1])
+  type_calls(edit recital, "east high,left mill,left mill")
   expect recital.exchanges.map(exchange => exchange.tone) == [:accepted, :blocked, :blocked]
   expect recital.trip.route == [1] and recital.slips.is_empty()
 }
@@ -309,11 +297,7 @@ fn along_main_road(roads_before_loop: Size, vans_due: List<RoadCount>) -> Recita
   text.add("street Main Road: {List.filled_by(loop_end + 2, i => "j{i}").join(" ")}\n")
   text.add("street Loop Lane: j{roads_before_loop} bend j{loop_end}\n")
   town = Frozen.of(street_file.parse(text + "landmark Inn: j0\nlandmark Pier: j{loop_end + 1}"))
-  Recital { ..Recital(town, town.landmarks[0], town.landmarks[1]), vans_due }
-}
-
-fn type_calls(edit recital: Recital, typed: Str) {
-  for part in typed.split(',') { recital.call(calls.parse(part, StreetIndex(recital.town()))) }
+  first_trip(town, vans_due)
 }
 
 test "a call tries a van on five roads, counted from where it falls due" {

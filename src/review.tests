@@ -1,17 +1,9 @@
 import random
-import ./calls { StreetIndex }
-import ./drivers { Moves }
+import ./drivers { Moves, type_calls }
 import ./invent
 import ./models
 import ./town { Town }
 import ./towns { letters, saltmarket }
-
-// Makes each call in a list such as "east abbey, right mill".
-fn type_calls(edit recital: Recital, typed: Str) {
-  for part in typed.split(',') {
-    if not part.is_blank() { recital.call(calls.parse(part, StreetIndex(recital.town()))) }
-  }
-}
 
 fn from_station_to_ferry(typed: Str) -> Review {
   town = Frozen.of(saltmarket())
