@@ -1,6 +1,6 @@
 import ./invent
 import ./models
-import ./pictures { Picture }
+import ./pictures { Picture, arrows_in, compass }
 import ./study { Study }
 import ./town { Point }
 import ./towns { saltmarket }
@@ -58,22 +58,9 @@ fn picture_of_road(east: Int, north: Int, is_one_way: Bool, overlay: Overlay) ->
   draw(town, whole_town(town), overlay, 31, 13).text()
 }
 
-fn arrows_in(picture: Str) -> Text {
-  "▲ ↗ ► ↘ ▼ ↙ ◄ ↖".words().filter(arrow => picture.contains(arrow)).join("")
-}
-
 test "a one-way street and a route each point the way that they're driven" {
-  (east, north, expected) = each(
-    (0, 100, "▲"),
-    (100, 100, "↗"),
-    (100, 0, "►"),
-    (100, -100, "↘"),
-    (0, -100, "▼"),
-    (-100, -100, "↙"),
-    (-100, 0, "◄"),
-    (-100, 100, "↖"),
-  )
-
+  (pointing, across, down) = each(compass)
+  (east, north, expected) = (across * 100, down * -100, "{pointing}")
   route = Overlay { legs: [Leg { from: 0, to: 1 }] }
   expect arrows_in(picture_of_road(east, north, true, Overlay {})) == expected
   expect arrows_in(picture_of_road(east, north, false, route)) == expected
@@ -209,18 +196,6 @@ test "at any size and zoom, so is a chosen street" (seed: Int) {
     }
   }
 }
-
-// Each arrow, and the way that it points, across and down.
-const compass: List<(Char, Int, Int)> = [
-  ('▲', 0, -1),
-  ('↗', 1, -1),
-  ('►', 1, 0),
-  ('↘', 1, 1),
-  ('▼', 0, 1),
-  ('↙', -1, 1),
-  ('◄', -1, 0),
-  ('↖', -1, -1),
-]
 
 // Returns the green arrows that point from one cell towards the other, and lie between them.
 fn arrows_along(picture: Picture, from: Cell, to: Cell) -> List<Cell> {

@@ -1,6 +1,7 @@
 import ./area { Cell, Projection }
 import ./invent
 import ./models
+import ./pictures { Glyph, Picture, is_arrow }
 import ./street_file
 import ./towns { letters, saltmarket, saltmarket_file }
 
@@ -68,32 +69,13 @@ test "the view never leaves the town, and zooming out shows all of it" (
   expect study.area == whole
 }
 
-// Returns what the study map has in each cell, leaving out blanks.
-fn marks(
-  town: Town,
-  study: Study,
-  weak: [JunctionId],
-  columns: Size,
-  rows: Size,
-) -> Map<Cell, Char> {
-  picture = map.draw(town, study.area, study.overlay(town, weak), columns, rows).text()
-  var result = Map<Cell, Char>()
-  for row, line in picture.lines() {
-    for column, char in line.char_list() {
-      if char != ' ' { result[Cell { column, row }] = char }
-    }
-  }
-
-  result
-}
-
 fn cells_round(cell: Cell) -> List<Cell> {
   List
     .filled_by(9, i => Cell { column: cell.column + i % 3 - 1, row: cell.row + i / 3 - 1 })
     .filter(other => other != cell)
 }
 
-fn is_symbol(char: Char?) -> Bool { char is some(mark) and "⊘◆•▲↗►↘▼↙◄↖".contains("{mark}") }
+fn is_symbol(char: Char) -> Bool { char is '⊘' | '◆' | '•' or is_arrow(char) }
 
 // On a small map, several junctions share a cell.
 test "at any size, each weak junction is marked, and no mark hides a ban" (
@@ -106,34 +88,34 @@ test "at any size, each weak junction is marked, and no mark hides a ban" (
   var study = Study(town)
   if is_zoomed { study.zoom_in() }
   for (columns, rows) in [(1, 1), (3, 2), (5, 5), (9, 6), (20, 9), (80, 19)] {
-    plain = marks(town, study, [], columns, rows)
-    marked = marks(town, study, weak, columns, rows)
+    plain = Picture(map.draw(town, study.area, study.overlay(town, []), columns, rows))
+    marked = Picture(map.draw(town, study.area, study.overlay(town, weak), columns, rows))
     projection = Projection(study.area, columns, rows)
     cells = weak
       .map(at => projection.cell(town.junctions[at].point))
       .filter(cell => { 0 <= cell.column < columns and 0 <= cell.row < rows })
 
-    for cell, char in plain {
+    for cell, Glyph { char, .. } in plain.glyphs {
       if char == '⊘' or (is_symbol(char) and not cells.has(cell)) {
-        expect marked.get(cell) == char
+        expect marked.char_at(cell) == char
       }
     }
 
     for cell in cells {
-      if plain.get(cell) != '⊘' {
-        expect marked.get(cell) == '!'
+      if plain.char_at(cell) != '⊘' {
+        expect marked.char_at(cell) == '!'
         continue
       }
 
       round =
         cells_round(cell).filter(other => 0 <= other.column < columns and 0 <= other.row < rows)
-      expect round.any(other => marked.get(other) == '!')
-        or round.all(other => is_symbol(plain.get(other)))
+      expect round.any(other => marked.char_at(other) == '!')
+        or round.all(other => is_symbol(plain.char_at(other)))
     }
 
-    for cell, char in marked {
+    for cell, Glyph { char, .. } in marked.glyphs {
       if char == '!' and not cells.has(cell) {
-        expect cells_round(cell).any(other => cells.has(other) and marked.get(other) == '⊘')
+        expect cells_round(cell).any(other => cells.has(other) and marked.char_at(other) == '⊘')
       }
     }
   }

@@ -571,27 +571,18 @@ test "a plain left turn that's legal still comes before the gentle fork" {
   expect learner.press("\r").contains("Extra distance: 123 m.")
 }
 
-// Returns the different arrows that the chosen street has.
-fn green_arrows(frame: Frame) -> Text {
-  picture = Picture(frame)
-  "▲↗►↘▼↙◄↖".char_list()
-    .filter(arrow => not picture.cells_of(arrow, Style { color: :green, bold: true }).is_empty())
-    .map(arrow => "{arrow}")
-    .join("")
-}
-
 test "a two-way street has no arrows where there's room for only one, and a one-way street has its own" {
   file = grid_town(6, 9, "0,0", "5,8").replace("street Avenue 2", "one-way Avenue 2")
   var learner = Learner { app: App(street_file.parse(file), 1) }
   two_way = learner.frame_after("ss")
-  expect two_way.text().contains("Avenue 1 is two-way.") and green_arrows(two_way) == ""
   picture = Picture(two_way)
+  expect two_way.text().contains("Avenue 1 is two-way.") and picture.arrows(:green) == ""
   top = picture.picked_out(:green).keys()[0]
   expect cells_north_of(Cell { ..top, row: 19 }, 17).all(cell => picture.has_line_at(cell, :green))
 
   one_way = learner.frame_after("s")
   expect one_way.text().contains("Avenue 2 is one-way, heading north.")
-  expect green_arrows(one_way) == "▲"
+  expect Picture(one_way).arrows(:green) == "▲"
 }
 
 // The turn into Mill Lane is banned from the west, so the best way turns round at c.
