@@ -4,6 +4,7 @@ import server/scenarios {
   HostProcess, becomes_true, read_file, set_disk_fault, start_command, write_file,
 }
 import ./invent
+import ./learners { escape }
 import ./main
 import ./towns { squareham, straight_street }
 
@@ -144,7 +145,6 @@ test "of three copies that begin a logbook at once, just one gets it" with scena
   })
 }
 
-const escape = "\x1b"
 const outward = "Station → Ferry"
 const homeward = "Ferry → Station"
 const nothing_weak = "There are no weak junctions to show."

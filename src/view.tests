@@ -1,30 +1,12 @@
-// A Session runs the view with no terminal.
-import extra/term_ui as ui
 import extra/tui { Color, Frame }
 import ./area { Cell }
 import ./invent
-import ./pictures { Picture }
-import ./recital { Recital }
-import ./street_file
-import ./towns { fork_town, grid, loop_town, saltmarket, squareham }
-
-const up = "\x1b[A"
-const down = "\x1b[B"
-const right = "\x1b[C"
-const left = "\x1b[D"
-const escape = "\x1b"
-
-type Learner { app: App, session: ui.Session = ui.Session.new((80, 24)) }
-
-fn in_saltmarket() -> Learner { Learner { app: App(saltmarket(), 1) } }
-
-fn Learner.frame_after(edit self, keys: Str) -> Frame {
-  @session.send_keys(keys)
-  @session.render((edit provider) => with ui.View = edit provider { show(edit @app) })
+import ./learners {
+  Learner, down, escape, halves, in_saltmarket, in_town, left, plain_lines, right, setting_off,
+  setting_off_in, shows_map, up,
 }
-
-// Types the keys, and returns the text on the screen.
-fn Learner.press(edit self, keys: Str) -> ignorable Text { @frame_after(keys).text() }
+import ./pictures { Picture }
+import ./towns { fork_town, grid, loop_town, saltmarket, squareham }
 
 test "the program opens on the map" {
   var learner = in_saltmarket()
@@ -44,15 +26,6 @@ test "the learner can zoom in and move about" {
   expect learner.press(right.repeat(9) + up.repeat(9)).contains("Hospital")
   expect learner.press("--").contains("Station")
 }
-
-// With this seed, the first trip is from the Station to the Ferry.
-fn setting_off() -> Learner {
-  var learner = in_saltmarket()
-  expect learner.press("\r").contains("Station → Ferry")
-  learner
-}
-
-fn shows_map(screen: Str) -> Bool { ["─", "│", "━", "•", "◆"].any(mark => screen.contains(mark)) }
 
 test "a call is read as it's typed, and driven at Enter" {
   var learner = setting_off()
@@ -138,18 +111,6 @@ test "on arrival, stray keys do nothing until Enter shows both routes" {
   expect screen.contains("! Practise the corner of Abbey Road and Mill Lane.")
 }
 
-// Returns the left and the right half of a screen.
-fn halves(screen: Str) -> (Text, Text) {
-  var left_half = "", right_half = ""
-  for line in screen.lines() {
-    for column, char in line.char_list() {
-      if column < 40 { left_half.push_char(char) } else { right_half.push_char(char) }
-    }
-  }
-
-  (left_half, right_half)
-}
-
 test "each half of the review draws and lists its own route" {
   var learner = setting_off()
   (hers, shortest) = halves(learner.press("e abbey\rr kiln\rr rope\r\r"))
@@ -229,13 +190,6 @@ test "the help for calls still fits when the conversation gets a scroll bar" {
   expect screen.contains("┃") and screen.contains("So do right and ahead")
 }
 
-// With this seed, the first trip is from the Station to the Ferry, and the first three have no van.
-fn setting_off_in(file: Str) -> Learner {
-  var learner = Learner { app: App(street_file.parse(file), 4) }
-  expect learner.press("\r").contains("Station → Ferry")
-  learner
-}
-
 // She's at the review of her first trip, with b as her only weak junction.
 fn after_a_slip_in_the_square() -> Learner {
   var learner = setting_off_in(squareham(d: "0 200"))
@@ -284,11 +238,6 @@ test "21 m out of her way is a slip" {
   review = review_by_way_of("1 221")
   expect review.contains("Route accepted. Extra distance: 21 m.")
   expect review.contains("! Practise the corner of High Street and Kiln Hill.")
-}
-
-fn Learner.recital(self) -> Recital {
-  :reciting(recital) = @app.screen else panic("there's no trip")
-  recital
 }
 
 test "a gentle fork to the left can be called left, and so can one that doubles back" {
@@ -348,7 +297,7 @@ fn colors_of(frame: Frame, texts: [Str]) -> List<Color> {
 const heavy_marks: [Str; 3] = ["━", "┃", "●"]
 
 test "a banned turn is drawn in red, and a landmark's ways out in green" {
-  var learner = Learner { app: App(street_file.parse(squareham_with_ban()), 1) }
+  var learner = in_town(squareham_with_ban())
   ban = learner.frame_after("b")
   for mark in ["━", "━►", "┃", "▲", "High St━", "Mill Ln"] {
     expect colors_of(ban, [mark]) == [:red]
@@ -379,11 +328,6 @@ test "a mark on the map has the colour that the legend gives it, beside a ban to
   expect colors_of(frame, ["◆"]) == [:yellow]
 }
 
-// Returns each line with single spaces, and no scroll bar.
-fn plain_lines(screen: Str) -> List<Text> {
-  screen.lines().map(line => line.words().filter(word => word is not "┃" | "│").join(" "))
-}
-
 test "the map and the review name every key, within 80 columns" {
   var learner = in_saltmarket()
   expect plain_lines(learner.press("")).last()
@@ -400,7 +344,7 @@ test "Esc goes back from her progress to the screen that she came from, as it wa
 }
 
 test "before any trip, her progress is noughts and dashes" {
-  var learner = Learner { app: App(street_file.parse(squareham(d: "0 200")), 1) }
+  var learner = in_town(squareham(d: "0 200"))
   expect plain_lines(learner.press("p"))[2..6] == [
     "0 trips, 0 arrived, 0 faultless",
     "Knows 0 of 2 trips",
@@ -426,9 +370,7 @@ test "her progress lists her trips, newest first" {
 
 test "a long list of trips scrolls, and long names are shown whole" {
   name = "The Old Corn Exchange and Assembly Rooms"
-  var learner = Learner {
-    app: App(street_file.parse(squareham(d: "0 200").replace("Station", name)), 4),
-  }
+  var learner = in_town(squareham(d: "0 200").replace("Station", name), seed: 4)
 
   for _ in 0..30 { learner.press("\r" + escape) }
   screen = learner.press("p")
@@ -537,7 +479,7 @@ test "each card has an unbroken route across a grid of 27 by 27" {
 }
 
 test "a chosen street is picked out in every row of a crowded grid" {
-  var learner = Learner { app: App(street_file.parse(grid_town(6, 17, "0,0", "5,16")), 1) }
+  var learner = in_town(grid_town(6, 17, "0,0", "5,16"))
   frame = learner.frame_after("ss")
   expect frame.text().contains("Avenue 1 is two-way.")
   picture = Picture(frame)
@@ -573,7 +515,7 @@ test "a plain left turn that's legal still comes before the gentle fork" {
 
 test "a two-way street has no arrows where there's room for only one, and a one-way street has its own" {
   file = grid_town(6, 9, "0,0", "5,8").replace("street Avenue 2", "one-way Avenue 2")
-  var learner = Learner { app: App(street_file.parse(file), 1) }
+  var learner = in_town(file)
   two_way = learner.frame_after("ss")
   picture = Picture(two_way)
   expect two_way.text().contains("Avenue 1 is two-way.") and picture.arrows(:green) == ""
