@@ -213,7 +213,7 @@ test "starting again changes neither her marks, her progress nor how good her ne
   compare_with_restarts(town, seed, outings)
 }
 
-test "that holds after a slip at a junction that's on no trip" {
+test "starting again changes nothing after a slip at a junction that's on no trip" {
   quitting = Outing {
     moves: [],
     needs_hint: false,

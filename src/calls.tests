@@ -71,7 +71,7 @@ test "a street whose name is in quotation marks can be called without them" {
   expect parse("left mira", index_of(["«Mira» Road"])).text() == "left «Mira» Road"
 }
 
-test "so can one that was pasted into its file with an invisible character" {
+test "a street that was pasted into its file with an invisible character can be called without it" {
   expect parse("left mill lane", index_of(["\u{200b}Mill Lane"])) is :turn(_)
 }
 

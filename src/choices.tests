@@ -22,7 +22,7 @@ test "a large town offers the eight landmarks nearest the weakest junction, and 
     == [0, 1, 2, 3, 4, 5, 6, 7, 20, 30]
 }
 
-test "that holds in a town with many landmarks" (seed: Int, choice: u8) {
+test "among many landmarks, the next trip goes through a weak junction" (seed: Int, choice: u8) {
   town = ribbon(40)
   weak = Int(choice) % 40
   var dispatcher = Dispatcher(town), coach = Coach(), rng = random.new(seed)
@@ -70,7 +70,7 @@ test "a slip in a dead end doesn't keep her from a weak junction across town" {
   expect junctions_on(town, dispatcher.next_fare(edit coach, edit rng).ends()).has(30)
 }
 
-test "nor does it keep every later trip in that corner of the town" {
+test "a slip in a dead end doesn't keep every later trip in that corner of the town" {
   (town, dead_end) = ribbon_with_dead_end()
   var dispatcher = Dispatcher(town), coach = Coach(), rng = random.new(1)
   coach.record(Set(), Set.of([dead_end]))
@@ -186,7 +186,9 @@ test "a trip that she doesn't know is found through a weak junction, far from bo
   expect dispatcher.next_fare(edit coach, edit rng).ends() == (0, 35)
 }
 
-test "so is one that she slips on after the town was searched" (seed: Int) {
+test "a trip that she slips on after the town was searched is found through a weak junction" (
+  seed: Int,
+) {
   town = ribbon(40)
   var dispatcher = Dispatcher(town)
   var coach = coach_on_ribbon(town, [(20, 30)])
@@ -196,7 +198,7 @@ test "so is one that she slips on after the town was searched" (seed: Int) {
   expect dispatcher.next_fare(edit coach, edit rng).ends() == (0, 35)
 }
 
-test "and one that she had just driven when the town was searched" (seed: Int) {
+test "a trip that she had just driven when the town was searched is found later" (seed: Int) {
   town = ribbon(40)
   var dispatcher = Dispatcher(town)
   var coach = coach_on_ribbon(town, [(0, 35), (2, 3), (3, 2)])

@@ -95,7 +95,8 @@ test "a street file with no town line can't begin a logbook, but works without o
   })
 }
 
-test "a logbook that was begun for such a file opens once the file names its town" with scenarios {
+test "a logbook that was begun with no town line opens once the street file has one"
+    with scenarios {
   in_scene(() => {
     // Earlier versions wrote the same logbook with this line as without it.
     named = "town: Unnamed town\n{nameless}"

@@ -8,7 +8,7 @@ test "a gentle fork to the left can be called left, and so can one that doubles 
   expect review.contains("Route accepted. No extra distance.") and not review.contains("Practise")
 }
 
-test "neither can be called right" {
+test "a fork to the left can't be called right, whether it's gentle or doubles back" {
   var learner = setting_off_in(fork_town(each("-70 400", "-70 0")))
   screen = learner.press("north High Street\rright Mill Lane\r")
   expect screen.contains("Mill Lane doesn't go right from there.")

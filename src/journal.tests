@@ -61,7 +61,7 @@ test "a missing or empty file is begun, and then grows" {
   expect io.read_text("book") == encode(["town", "one", "two", "two"])
 }
 
-test "it can be opened again only once it's dropped" {
+test "a journal can be opened again only once it's dropped" {
   journal = open("book", "town")
   journal.save(["one"])
   expect open("book", "town") fails Unusable.in_use

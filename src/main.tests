@@ -33,7 +33,7 @@ test "the terminal is put back after SIGTERM" {
   expect Terminal.mode is :normal and Signals.exit_signal == :term
 }
 
-test "it says so if there's no terminal" {
+test "with no terminal, the program says so and exits with 1" {
   Terminal.attached = false
   expect main() == 1 and Log.lines.any(line => line.contains("can't use the terminal"))
 }
@@ -79,7 +79,7 @@ fn gives_up_at(keys: Str) -> Bool {
 test "Esc gives up a trip" { expect gives_up_at("\x1b") }
 
 // A terminal sends Alt and a key as Esc and that key.
-test "Alt-B, which moves the cursor back a word, doesn't" {
+test "Alt-B, which moves the cursor back a word, doesn't give up a trip" {
   expect not gives_up_at("east abbey\x1bb")
 }
 

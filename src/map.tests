@@ -188,7 +188,9 @@ fn chosen_streets(town: Town) -> List<Study> {
   studies
 }
 
-test "at any size and zoom, so is a chosen street" (seed: Int) {
+test "at any size and zoom, a chosen street is drawn whole, over whatever shares its cells" (
+  seed: Int,
+) {
   town = models.tangle(seed)
   for study in chosen_streets(town) {
     for (columns, rows) in map_sizes {

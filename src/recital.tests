@@ -279,7 +279,7 @@ test "a van blocks a gentle fork like any other turning" {
   expect recital.trip.route == [1] and recital.slips.is_empty()
 }
 
-test "so it does when a sign forbids the plain turning further on" {
+test "a van blocks a gentle fork when a sign forbids the plain turning further on" {
   file = loop_town("street Mill Lane: b d c") + "street Park Road: a d\nno-turn: b c d"
   town = Frozen.of(street_file.parse(file))
   var recital = first_trip(town, vans_due: [1])

@@ -111,6 +111,10 @@ test "a review of any drive in a tangle agrees with a slow search" (
   check_review(Frozen.of(models.drivable_tangle(seed)), seed, moves, arrives)
 }
 
-test "so does one in an invented town" (seed: u32, moves: Moves, arrives: Bool) {
+test "a review of any drive in an invented town agrees with a slow search" (
+  seed: u32,
+  moves: Moves,
+  arrives: Bool,
+) {
   check_review(Frozen.of(invent.town_from(seed)), seed, moves, arrives)
 }

@@ -64,7 +64,7 @@ test complaint_after_adding {
   "junction c: 5 5"                 => "junction c isn't on any street"
 }
 
-test "there has to be somewhere to go" {
+test "a street file needs landmarks at two junctions" {
   for text in ["", small.replace("Pier: b", "Pier: a")] {
     expect complaint(text) == "a trip needs two landmarks at different junctions"
   }

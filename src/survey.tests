@@ -21,7 +21,7 @@ test "a search stops at the first trip, and doesn't go over the same ground agai
   expect survey.look_for(town, 30) == ((20, 31), 1)
 }
 
-test "nor over what the search for a trip through each junction ruled out" {
+test "a search doesn't go over what covering the whole town has ruled out" {
   town = ribbon(40)
   var survey = Survey()
   survey.cover_town(town)
