@@ -57,6 +57,14 @@ fn refusal(arguments: Str) -> Text {
   program.terminal_output().trim().trim_prefix("recite: can't use the logbook: ")
 }
 
+test "q quits from her progress, with exit code 0" with scenarios {
+  in_scene(() => {
+    program = start("square")
+    program.press("p", "Your progress")
+    program.quit()
+  })
+}
+
 test "a new logbook goes back to the town that was invented for it" with scenarios {
   in_scene(() => {
     if each(false, true) { write_file("new", "") }
@@ -328,6 +336,25 @@ test "a save that failed is tried again as she quits" with scenarios {
     expect program.process.terminal_output().contains("recite: Not saved:") == not has_room
     set_disk_fault(:ok)
     expect logged_trips().size == if has_room { 1 } else { 0 }
+  })
+}
+
+test "a file that takes the logbook's place is left alone, and she's told why" with scenarios {
+  in_scene(() => {
+    start("--town 8 --log bob").quit()
+    (contents, reason) = each(
+      (read_file("bob") else panic("it wasn't made"), "something else has changed it"),
+      ("hello\n", "it isn't a logbook"),
+    )
+
+    program = with_logbook()
+    write_file("ann", contents)
+    program.give_up_a_trip()
+    warning = "Not saved: the logbook can't be used, as {reason}"
+    expect program.screen().contains(warning)
+    program.quit()
+    expect program.process.terminal_output().contains("recite: {warning}")
+    expect read_file("ann") == contents
   })
 }
 

@@ -37,6 +37,28 @@ test "a long list of trips scrolls, and long names are shown whole" {
   expect learner.press(down.repeat(60)).contains("Trip 1 ")
 }
 
+const page_up = "\x1b[5~"
+const page_down = "\x1b[6~"
+
+// Returns the numbers of the first and the last trip in the list.
+fn trips_shown(screen: Str) -> (Int?, Int?) {
+  numbers = screen.lines().filter_map(line => {
+    ["Trip", number, ..] = line.words().list() else return none
+    number.to_int()
+  })
+
+  (numbers.first(), numbers.last())
+}
+
+test "Page Down and Page Up move through her trips a page at a time" {
+  var learner = in_town(squareham())
+  for _ in 0..40 { learner.press("\r" + escape) }
+  expect trips_shown(learner.press("p")) == (40, 26)
+  expect trips_shown(learner.press(page_down)) == (26, 12)
+  expect trips_shown(learner.press(page_down.repeat(4))) == (15, 1)
+  expect trips_shown(learner.press(page_up.repeat(5))) == (40, 26)
+}
+
 test "Esc goes back from her progress to the screen that she came from, as it was" {
   var learner = in_saltmarket()
   before = learner.press(each("ss+", "\r" + escape))

@@ -1,4 +1,5 @@
-import ./learners { down, left, right, setting_off, up }
+import ./learners { down, left, right, setting_off, setting_off_in, up }
+import ./towns { squareham }
 
 test "a call is read as it's typed, and driven at Enter" {
   var learner = setting_off()
@@ -6,6 +7,15 @@ test "a call is read as it's typed, and driven at Enter" {
   screen = learner.press("\r")
   expect screen.contains("You reach the corner of Abbey Road and Mill Lane.")
   expect screen.contains("300 m so far") and learner.app.draft == ""
+}
+
+test "the line under her call asks for whatever the call still lacks" {
+  var learner = setting_off_in(squareham().replace("Park Road", "Mill Road"))
+  expect learner.press("").contains("North, east, south or west?")
+  expect learner.press("east High Street\r").contains("Left, right, ahead, back or stop?")
+  expect learner.press("left").contains("Which street?")
+  expect learner.press(" mi").contains("Which one? Mill Lane, Mill Road")
+  expect learner.press("ll r").contains("= left Mill Road")
 }
 
 test "a slip of the finger stays to be corrected" {

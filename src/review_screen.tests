@@ -1,4 +1,6 @@
-import ./learners { down, escape, halves, in_saltmarket, setting_off, shows_map }
+import ./learners { down, escape, halves, in_saltmarket, setting_off, setting_off_in, shows_map }
+import ./pictures { arrows_in }
+import ./towns { squareham }
 
 test "each half of the review draws and lists its own route" {
   var learner = setting_off()
@@ -12,6 +14,12 @@ test "each half of the review draws and lists its own route" {
   for text in ["Shortest", "Mill Ln", "right Mill Lane"] {
     expect shortest.contains(text) and not hers.contains(text)
   }
+}
+
+test "each card's arrows point the way that the car goes, on two-way streets too" {
+  var learner = setting_off_in(squareham())
+  (hers, shortest) = halves(learner.press("east High Street\rleft Mill Lane\r\r"))
+  expect arrows_in(hers) == "▲►" and arrows_in(shortest) == "▲►"
 }
 
 test "giving up shows the way, even before the car has moved" {

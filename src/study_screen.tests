@@ -1,6 +1,7 @@
 import extra/tui { Color, Frame }
 import ./invent
-import ./learners { Learner, escape, in_saltmarket, in_town, right, setting_off_in, up }
+import ./learners { Learner, down, escape, in_saltmarket, in_town, left, right, setting_off_in, up }
+import ./pictures { Picture, arrows_in }
 import ./towns { saltmarket, squareham }
 
 test "a letter steps on through its topic, and its capital steps back" {
@@ -10,11 +11,64 @@ test "a letter steps on through its topic, and its capital steps back" {
   expect learner.press("b").contains("no left turn into Fish Street")
 }
 
+// A caption has the two lines between the legend and the keys.
+fn caption(screen: Str) -> Text { screen.lines()[21..23].join(" ").trim() }
+
+test "a caption says when there are no bans, and names no meeting for a street that has none" {
+  var learner = in_town(squareham())
+  expect caption(learner.press("b")) == "There are no bans to show."
+
+  learner = in_town("""
+    junction a: 0 0
+    junction b: 200 0
+    street High Street: a b
+    landmark Station: a
+    landmark Ferry: b
+    """)
+  expect caption(learner.press("s")) == "1/1  High Street is two-way."
+}
+
+test "a ban on a very sharp turn is called turning back" {
+  var learner = in_town("""
+    junction a: 0 0
+    junction b: 200 0
+    junction c: 0 50
+    street High Street: a b
+    street Mill Lane: b c
+    street Kiln Hill: a c
+    no-turn: a b c
+    landmark Station: a
+    landmark Ferry: c
+    """)
+  expect caption(learner.press("b"))
+    == "1/1  Heading east on High Street, there's no turning back into Mill Lane."
+}
+
 test "the learner can zoom in and move about" {
   var learner = in_saltmarket()
   expect not learner.press("++").contains("Hospital")
   expect learner.press(right.repeat(9) + up.repeat(9)).contains("Hospital")
   expect learner.press("--").contains("Station")
+}
+
+test "= zooms in as + does, and Left, Up and Down move about" {
+  var learner = in_saltmarket(), other = in_saltmarket()
+  zoomed = learner.press("==")
+  expect zoomed == other.press("++")
+  expect learner.app.town.landmarks.all(landmark => not zoomed.contains(landmark.name))
+  expect learner.press(left.repeat(9) + up.repeat(9)).contains("Station")
+  screen = learner.press(down.repeat(9))
+  expect not screen.contains("Station") and screen.contains("West Wall")
+}
+
+test "ways out point the way that the car goes, and a chosen two-way street points both ways" {
+  var learner = setting_off_in(squareham())
+  learner.press("east High Street\rleft Mill Lane\r\rm")
+  ways_out = learner.frame_after("l")
+  expect Picture(ways_out).arrows(:green) == "▲►" and arrows_in(ways_out.text()) == "▲►"
+  street = learner.frame_after("s")
+  expect caption(street.text()).starts_with("1/4  High Street")
+  expect Picture(street).arrows(:green) == "►◄"
 }
 
 fn squareham_with_ban() -> Text { squareham() + "no-turn: a b c" }
