@@ -5,20 +5,25 @@ import ./names
 import ./sheet { Pen, Sheet }
 import ./town { JunctionId, Town }
 
-pub const one_way_style = Style { color: :cyan }
-pub const landmark_style = Style { color: :yellow, bold: true }
-pub const ban_style = Style { color: :red, bold: true }
-pub const weak_style = Style { color: :magenta, bold: true }
+const one_way_style = Style { color: :cyan }
 const van_style = Style { color: :red, bold: true }
 const faint = Style { dim: true }
 
-const ban_symbol = "⊘"
-const weak_symbol = "!"
+// What a pin on a junction stands for, and how that looks.
+pub table Mark  | symbol: Str | color: Color {
+  landmark      | "◆"         | :yellow
+  ban           | "⊘"         | :red
+  weak_junction | "!"         | :magenta
+  start         | "A"         | :usual
+  destination   | "B"         | :usual
+}
+
+pub fn Mark.style(self) -> Style { Style { color: @color, bold: true } }
+
+// Its label may be empty.
+pub data Pin { at: JunctionId, mark: Mark, label: Text = "" }
 
 pub data Leg { from: JunctionId, to: JunctionId }
-
-// A symbol on a junction. Its label may be empty.
-pub data Pin { at: JunctionId, symbol: Text, label: Text = "", style: Style }
 
 // What's drawn over the streets. Where two pins share a junction, the later one's symbol shows,
 // except that a weak junction's never hides a ban's.
@@ -54,7 +59,10 @@ pub fn draw(town: Town, area: Area, overlay: Overlay, columns: Size, rows: Size)
     if leg.arrows is :both_ways { draw_both_arrows(edit sheet, leg) }
   }
 
-  for cell in weak_bans { sheet.symbol_beside(cell, weak_symbol, weak_style) }
+  for cell in weak_bans {
+    sheet.symbol_beside(cell, Mark.weak_junction.symbol, Mark.weak_junction.style())
+  }
+
   named = if overlay.shows_only_legs { legs } else { streets + legs }
   draw_labels(edit sheet, town, cells, overlay.pins, named, owners)
   sheet.frame
@@ -172,14 +180,14 @@ fn draw_both_arrows(edit sheet: Sheet, stroke: Stroke) {
 
 // Returns the cells where a weak junction's mark is left out, to go beside a ban.
 fn draw_pins(edit sheet: Sheet, cells: [Cell], pins: [Pin]) -> Set<Cell> {
-  bans = Set.of(pins.filter(pin => pin.symbol == ban_symbol).map(pin => cells[pin.at]))
+  bans = Set.of(pins.filter(pin => pin.mark is :ban).map(pin => cells[pin.at]))
   var weak_bans = Set<Cell>()
   for pin in pins {
     cell = cells[pin.at]
-    if pin.symbol == weak_symbol and bans.has(cell) {
+    if pin.mark is :weak_junction and bans.has(cell) {
       weak_bans.add(cell)
     } else {
-      sheet.symbol(cell, pin.symbol, pin.style)
+      sheet.symbol(cell, pin.mark.symbol, pin.mark.style())
     }
   }
 
@@ -202,7 +210,11 @@ fn draw_labels(
 ) {
   for pin in pins {
     if not pin.label.is_empty() and sheet.shows(cells[pin.at]) {
-      sheet.label(pin.label, places_beside(cells[pin.at], tui.display_width(pin.label)), pin.style)
+      sheet.label(
+        pin.label,
+        places_beside(cells[pin.at], tui.display_width(pin.label)),
+        pin.mark.style(),
+      )
     }
   }
 
@@ -262,12 +274,23 @@ pub fn whole_town(town: Town) -> Area {
 
 // Returns a pin for each landmark, and for each junction that has a banned turn.
 pub fn signs_and_landmarks(town: Town) -> List<Pin> {
-  town.landmarks.map(landmark => Pin {
-    at: landmark.at,
-    symbol: "◆",
-    label: landmark.name,
-    style: landmark_style,
-  }) + town.banned_turns.map(turn => Pin { at: turn.via, symbol: ban_symbol, style: ban_style })
+  town.landmarks.map(landmark => Pin { at: landmark.at, mark: :landmark, label: landmark.name })
+    + town.banned_turns.map(turn => Pin { at: turn.via, mark: :ban })
 }
 
-pub fn weak_pin(at: JunctionId) -> Pin { Pin { at, symbol: weak_symbol, style: weak_style } }
+pub data LegendEntry { symbol: Text, style: Style, meaning: Text }
+
+// Returns what the study map's symbols mean.
+pub fn legend() -> List<LegendEntry> {
+  [
+    Mark.landmark.legend_entry("landmark"),
+    LegendEntry { symbol: "─{arrow(1, 0)}", style: one_way_style, meaning: "one-way" },
+    Mark.ban.legend_entry("banned turn"),
+    Mark.weak_junction.legend_entry("weak junction"),
+    LegendEntry { symbol: "↑", style: Style {}, meaning: "north" },
+  ]
+}
+
+fn Mark.legend_entry(self, meaning: Str) -> LegendEntry {
+  LegendEntry { symbol: @symbol, style: @style(), meaning }
+}

@@ -1,5 +1,5 @@
 // What the learner is shown after a trip: her route beside the shortest, and the difference.
-import extra/tui { Color, Style }
+import extra/tui { Color }
 import ./area { Area }
 import ./guide { position_after }
 import ./map { Leg, Overlay, Pin }
@@ -40,7 +40,7 @@ pub fn Review.new(recital: Recital) -> Review {
 
   var hers = card(recital, "Your route", trip.route, trip.driven_metres, :yellow)
   hers.overlay.vans = vans
-  hers.overlay.pins = recital.slips.map(at => map.weak_pin(at)) + hers.overlay.pins
+  hers.overlay.pins = recital.slips.map(at => Pin { at, mark: :weak_junction }) + hers.overlay.pins
   Review {
     title: "{recital.from.name} → {recital.to.name}",
     area: Area.around(shown.map(at => recital.town().junctions[at].point)),
@@ -58,10 +58,10 @@ fn card(recital: Recital, name: Str, route: [JunctionId], metres: Int, color: Co
     to: route[i],
   })
 
-  style = Style { ..map.landmark_style, color: :usual }
-  pins = [("A", recital.from), ("B", recital.to)].map(((symbol, landmark)) => {
-    Pin { at: landmark.at, symbol, label: landmark.name, style }
-  })
+  pins: List<Pin> = [
+    Pin { at: recital.from.at, mark: :start, label: recital.from.name },
+    Pin { at: recital.to.at, mark: :destination, label: recital.to.name },
+  ]
 
   calls = navigation.directions(recital.town(), start, recital.to.at, route)
   RouteCard {

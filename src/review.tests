@@ -23,7 +23,7 @@ test "after an arrival, one card has her route and the other has the shortest" {
 }
 
 fn pins_on(card: RouteCard) -> Text {
-  card.overlay.pins.map(pin => "{letters([pin.at])}:{pin.symbol}{pin.label}").join(" ")
+  card.overlay.pins.map(pin => "{letters([pin.at])}:{pin.mark.symbol}{pin.label}").join(" ")
 }
 
 test "both cards mark the ends of the trip, and hers marks her slips" {

@@ -2,7 +2,7 @@
 import extra/term_ui as ui
 import extra/tui { Style }
 import ./app { App }
-import ./map
+import ./map { Mark }
 import ./review { Review }
 import ./widgets
 
@@ -26,7 +26,10 @@ pub fn show(edit app: App, review: Review) {
       }
     })
 
-    for place in review.slips { ui.text("! Practise {place}.", style: map.weak_style) }
+    weak = Mark.weak_junction
+    for place in review.slips {
+      ui.text("{weak.symbol} Practise {place}.", style: weak.style())
+    }
   }))
 
   widgets.key_bar([

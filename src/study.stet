@@ -1,6 +1,6 @@
 // Studying the map: moving about it, and stepping through what there is to learn.
 import ./area { Area }
-import ./map { Leg, Overlay }
+import ./map { Leg, Overlay, Pin }
 import ./town { JunctionId, Point, Town }
 import ./wording
 
@@ -143,7 +143,7 @@ fn street_lesson(town: Town, street: Str) -> Lesson {
 }
 
 pub fn Study.overlay(self, town: Town, weak: [JunctionId]) -> Overlay {
-  pins = map.signs_and_landmarks(town) + weak.map(at => map.weak_pin(at))
+  pins = map.signs_and_landmarks(town) + weak.map(at => Pin { at, mark: :weak_junction })
   selection = @selection else return Overlay { pins }
   Overlay {
     pins,

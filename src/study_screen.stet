@@ -28,18 +28,10 @@ pub fn show(edit app: App) {
 }
 
 fn legend() {
-  entries = [
-    ("◆", "landmark", map.landmark_style),
-    ("─►", "one-way", map.one_way_style),
-    ("⊘", "banned turn", map.ban_style),
-    ("!", "weak junction", map.weak_style),
-    ("↑", "north", Style {}),
-  ]
-
   var runs = List<Run>()
-  for (symbol, meaning, style) in entries {
-    runs.push(Run { text: symbol, style })
-    runs.push(Run { text: " {meaning}   ", style: Style { dim: true } })
+  for entry in map.legend() {
+    runs.push(Run { text: entry.symbol, style: entry.style })
+    runs.push(Run { text: " {entry.meaning}   ", style: Style { dim: true } })
   }
 
   ui.styled_text(runs, wraps: false)

@@ -117,6 +117,12 @@ test "every ban that she steps through is red, and every road that she may drive
   }
 }
 
+test "the legend names each symbol of the study map" {
+  var learner = in_saltmarket()
+  expect learner.press("").lines()[20].trim()
+    == "◆ landmark   ─► one-way   ⊘ banned turn   ! weak junction   ↑ north"
+}
+
 test "a mark on the map has the colour that the legend gives it, beside a ban too" {
   var learner = setting_off_in(squareham_with_ban())
   learner.press("east High Street\rleft Mill Lane\r")
