@@ -9,6 +9,9 @@ const one_way_style = Style { color: :cyan }
 const van_style = Style { color: :red, bold: true }
 const faint = Style { dim: true }
 
+const street_dot = "•"
+const leg_dot = "●"
+
 // What a pin on a junction stands for, and how that looks.
 pub table Mark  | symbol: Str | color: Color {
   landmark      | "◆"         | :yellow
@@ -32,38 +35,39 @@ pub data Overlay {
   leg_color: Color = :green,
   pins: List<Pin> = [],
   vans: List<Leg> = [],
-  // The other streets are faint and have no names, and are left out where they're crowded.
-  shows_only_legs: Bool = false,
+  // The streets under the legs are faint and have no names, and are left out where they're crowded.
+  fades_streets: Bool = false,
 }
 
-type Arrows = plain | one_way | both_ways
+// What a stroke stands for. A leg may be driven only one way even though its road is two-way.
+type Kind = two_way_road | one_way_road | leg_driven_one_way | leg_driven_both_ways
 
 // A road on the sheet, in a direction that it may be driven.
-data Stroke { street: Text, from: Cell, to: Cell, style: Style, is_heavy: Bool, arrows: Arrows }
+data Stroke { kind: Kind, street: Text, from: Cell, to: Cell, style: Style }
 
 pub fn draw(town: Town, area: Area, overlay: Overlay, columns: Size, rows: Size) -> Frame {
   projection = Projection(area, columns, rows)
   cells = town.junctions.map(junction => projection.cell(junction.point))
-  streets = street_strokes(town, cells, overlay.shows_only_legs)
+  streets = street_strokes(town, cells, overlay.fades_streets)
   legs = leg_strokes(town, cells, overlay)
   var sheet = Sheet(columns, rows), owners = Map<Text, Int>()
 
   // The legs come after all of the streets' lines, arrows and dots, so that none can hide them.
-  draw_roads(edit sheet, streets, edit owners)
-  draw_roads(edit sheet, legs, edit owners)
+  draw_streets(edit sheet, streets, overlay.fades_streets, edit owners)
+  draw_legs(edit sheet, legs, edit owners)
   weak_bans = draw_pins(edit sheet, cells, overlay.pins)
   for van in overlay.vans { draw_van(edit sheet, cells[van.from], cells[van.to]) }
 
   // Nothing from here on covers a symbol, so an arrow can't lose its partner.
   for leg in legs {
-    if leg.arrows is :both_ways { draw_both_arrows(edit sheet, leg) }
+    if leg.kind is :leg_driven_both_ways { draw_both_arrows(edit sheet, leg) }
   }
 
   for cell in weak_bans {
     sheet.symbol_beside(cell, Mark.weak_junction.symbol, Mark.weak_junction.style())
   }
 
-  named = if overlay.shows_only_legs { legs } else { streets + legs }
+  named = if overlay.fades_streets { legs } else { streets + legs }
   draw_labels(edit sheet, town, cells, overlay.pins, named, owners)
   sheet.frame
 }
@@ -75,15 +79,8 @@ fn street_strokes(town: Town, cells: [Cell], is_faint: Bool) -> List<Stroke> {
       is_one_way = town.junctions[to].roads[from].is_no_entry
       if road.is_no_entry or (from > to and not is_one_way) { continue }
       style = if is_faint { faint } else if is_one_way { one_way_style } else { Style {} }
-
-      result.push(Stroke {
-        street: road.street,
-        from: cells[from],
-        to: cells[to],
-        style,
-        is_heavy: false,
-        arrows: if is_one_way { :one_way } else { :plain },
-      })
+      kind: Kind = if is_one_way { :one_way_road } else { :two_way_road }
+      result.push(Stroke { kind, street: road.street, from: cells[from], to: cells[to], style })
     }
   }
 
@@ -94,37 +91,58 @@ fn street_strokes(town: Town, cells: [Cell], is_faint: Bool) -> List<Stroke> {
 fn leg_strokes(town: Town, cells: [Cell], overlay: Overlay) -> List<Stroke> {
   all = Set.of(overlay.legs)
   overlay.legs.map(leg => Stroke {
+    kind: if all.has(Leg { from: leg.to, to: leg.from }) {
+      :leg_driven_both_ways
+    } else {
+      :leg_driven_one_way
+    },
     street: town.junctions[leg.from].roads[leg.to].street,
     from: cells[leg.from],
     to: cells[leg.to],
     style: Style { color: overlay.leg_color, bold: true },
-    is_heavy: true,
-    arrows: if all.has(Leg { from: leg.to, to: leg.from }) { :both_ways } else { :one_way },
   })
 }
 
-fn draw_roads(edit sheet: Sheet, strokes: [Stroke], edit owners: Map<Text, Int>) {
+fn draw_streets(edit sheet: Sheet, roads: [Stroke], is_faint: Bool, edit owners: Map<Text, Int>) {
+  for road in roads {
+    owner = owners.get_or_insert(road.street, owners.size)
+    sheet.line(road.from, road.to, Pen { owner, style: road.style })
+  }
+
+  for road in roads {
+    if road.kind is :one_way_road { draw_arrow(edit sheet, road) }
+  }
+
+  // A junction doesn't take a one-way road's colour, since other roads meet there too.
+  for road in roads {
+    draw_dots(edit sheet, road, street_dot, if is_faint { faint } else { Style {} })
+  }
+}
+
+// A leg that's driven both ways gets its arrows later, from `draw_both_arrows`.
+fn draw_legs(edit sheet: Sheet, legs: [Stroke], edit owners: Map<Text, Int>) {
   // A leg within one cell has no direction, so it gives way to any line through that cell.
-  for stroke in strokes {
-    if stroke.is_leg_in_one_cell() { sheet.symbol(stroke.from, "●", stroke.style) }
+  for leg in legs {
+    if leg.from == leg.to { sheet.symbol(leg.from, leg_dot, leg.style) }
   }
 
-  for stroke in strokes {
-    owner = owners.get_or_insert(stroke.street, owners.size)
-    pen = Pen { owner, style: stroke.style, is_heavy: stroke.is_heavy }
-    if not stroke.is_leg_in_one_cell() { sheet.line(stroke.from, stroke.to, pen) }
+  for leg in legs {
+    owner = owners.get_or_insert(leg.street, owners.size)
+    if leg.from != leg.to {
+      sheet.line(leg.from, leg.to, Pen { owner, style: leg.style, is_heavy: true })
+    }
   }
 
-  for stroke in strokes {
-    if stroke.arrows is :one_way and not stroke.is_crowded() { draw_arrow(edit sheet, stroke) }
+  for leg in legs {
+    if leg.kind is :leg_driven_one_way { draw_arrow(edit sheet, leg) }
   }
 
-  for stroke in strokes {
-    if stroke.is_crowded() { continue }
-    dot = if stroke.is_heavy { "●" } else { "•" }
-    style = if stroke.style == one_way_style { Style {} } else { stroke.style }
-    for cell in [stroke.from, stroke.to] { sheet.symbol(cell, dot, style) }
-  }
+  for leg in legs { draw_dots(edit sheet, leg, leg_dot, leg.style) }
+}
+
+fn draw_dots(edit sheet: Sheet, stroke: Stroke, dot: Str, style: Style) {
+  if stroke.is_crowded() { return }
+  for cell in [stroke.from, stroke.to] { sheet.symbol(cell, dot, style) }
 }
 
 // Returns how many cells a stroke steps through.
@@ -134,8 +152,6 @@ fn Stroke.steps(self) -> Int {
 
 // There's no cell between its junctions, so dots for them would hide the road.
 fn Stroke.is_crowded(self) -> Bool { @steps() < 2 }
-
-fn Stroke.is_leg_in_one_cell(self) -> Bool { @is_heavy and @from == @to }
 
 fn Stroke.is_slanted(self) -> Bool { @from.column != @to.column and @from.row != @to.row }
 
@@ -163,6 +179,7 @@ fn Stroke.arrow_cell(self) -> Cell {
 }
 
 fn draw_arrow(edit sheet: Sheet, stroke: Stroke) {
+  if stroke.is_crowded() { return }
   (across, down) = (stroke.to.column - stroke.from.column, stroke.to.row - stroke.from.row)
   sheet.symbol(stroke.arrow_cell(), arrow(across.sign(), down.sign()), stroke.style)
 }

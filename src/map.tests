@@ -45,7 +45,7 @@ test "where junctions are crowded, a route is drawn as a plain line by itself" {
   for i in 0..40 { _ = town.add_junction(Point { east: i * 100, north: 0 }) }
   for i in 1..40 { town.add_road("Long Road", i - 1, i, is_one_way: false) }
   legs = List.filled_by(20, i => Leg { from: i, to: i + 1 })
-  frame = draw(town, whole_town(town), Overlay { legs, shows_only_legs: true }, 30, 1)
+  frame = draw(town, whole_town(town), Overlay { legs, fades_streets: true }, 30, 1)
   expect frame.text().trim() == "━━━━Long Rd━━━━"
 }
 
@@ -169,7 +169,7 @@ test "at any size, a route is drawn whole, over whatever shares its cells" (
   }
 
   legs = List.filled_by(route.size - 1, i => Leg { from: route[i], to: route[i + 1] })
-  overlay = Overlay { legs, leg_color: :yellow, shows_only_legs: true }
+  overlay = Overlay { legs, leg_color: :yellow, fades_streets: true }
   for (columns, rows) in map_sizes { check_line(town, whole_town(town), overlay, columns, rows) }
 }
 

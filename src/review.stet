@@ -66,7 +66,7 @@ fn card(recital: Recital, name: Str, route: [JunctionId], metres: Int, color: Co
   calls = navigation.directions(recital.town(), start, recital.to.at, route)
   RouteCard {
     title: "{name}: {wording.distance(metres)}",
-    overlay: Overlay { legs, leg_color: color, pins, shows_only_legs: true },
+    overlay: Overlay { legs, leg_color: color, pins, fades_streets: true },
     directions: calls.map(call => call.text()).join(", "),
   }
 }
