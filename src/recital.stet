@@ -114,69 +114,75 @@ pub fn Recital.call(edit self, call: Call) {
     return
   }
 
-  @drive_along(way) catch blocked {
-    @exchanges.push(Exchange {
-      said: call.text(),
-      reply: @describe_van(blocked.to),
-      tone: :blocked,
-    })
-
-    return
+  drive = @drive_along(way)
+  if drive.straying_point() is some(at) { @slips.add(at) }
+  (reply, tone): (Text, Tone) = match drive.van_before {
+    some(beyond) => (@describe_van(beyond), :blocked)
+    none => ("You reach {wording.junction(@town(), @trip.position.at)}.", :accepted)
   }
 
-  reply = "You reach {wording.junction(@town(), @trip.position.at)}."
-  @exchanges.push(Exchange { said: call.text(), reply, tone: :accepted })
+  @exchanges.push(Exchange { said: call.text(), reply, tone })
 }
 
 spec fn Recital.has_slip_on_route(self) -> Bool {
   any i in 0..@trip.route.size { @slips.has(position_after(@trip.start, @trip.route, i).at) }
 }
 
-// A van is on the road from the car to this junction.
-data Blocked { to: JunctionId }
+// A road that a call drove, and how much the call had added to her extra distance by its far end.
+data Step { from: JunctionId, added_metres: Int }
+
+// What came of one call. If a van stopped the car, `van_before` is the junction beyond it.
+data Drive { steps: List<Step>, van_before: JunctionId? = none }
+
+// Returns the junction where the call had first cost her more than is forgiven. One call is one
+// decision, so no later junction counts against her.
+fn Drive.straying_point(self) -> JunctionId? {
+  @steps.first_where(step => step.added_metres > forgiven_metres)?.from
+}
 
 // The trip ends as soon as the car gets to the destination, even on the way to a later turning.
-fn Recital.drive_along(edit self, way: [JunctionId]) {
-  claim if @trip.own_extra_metres <= old @trip.own_extra_metres + forgiven_metres {
-    identical(@slips, old @slips)
-  } else {
-    @has_slip_on_route()
-  }
+fn Recital.drive_along(edit self, way: [JunctionId]) -> Drive {
+  claim identical(@slips, old @slips)
+  claim @accounts_for(result.steps, old @trip.own_extra_metres)
 
   extra_before = @trip.own_extra_metres
-  var van_tries = 0
+  var steps = List<Step>(), van_tries = 0
   for to in way {
-    invariant if @trip.own_extra_metres - extra_before <= forgiven_metres {
-      identical(@slips, old @slips)
-    } else {
-      @has_slip_on_route()
-    }
+    invariant @accounts_for(steps, extra_before)
 
     from = @trip.position.at
-    was_on_course = @trip.own_extra_metres - extra_before <= forgiven_metres
-    if van_tries < van_tries_per_call and @due_van() is some(index) {
-      van_tries += 1
-      if @try_to_park_van(to) { @vans_due.remove(index) }
-    }
-
+    @try_due_van(to, edit van_tries)
     @trip.drive(to) catch obstacle {
       match obstacle {
-        :van => fail Blocked { to }
+        :van => return Drive { steps, van_before: to }
         :sign(_) => panic("a call's way obeys the signs")
       }
     }
 
-    // One call is one decision, so only the first junction where it strays counts against her.
-    if was_on_course and @trip.own_extra_metres - extra_before > forgiven_metres {
-      @slips.add(from)
-    }
-
-    if @trip.has_arrived() { return }
+    steps.push(Step { from, added_metres: @trip.own_extra_metres - extra_before })
+    if @trip.has_arrived() { break }
   }
+
+  Drive { steps }
 }
 
-// Returns a position in `vans_due`. A van stays due until it has been parked.
-fn Recital.due_van(self) -> Size? { @vans_due.find_where(roads => roads <= @trip.route.size) }
+// The steps are on her route, and the last has all that she has added to her extra distance.
+spec fn Recital.accounts_for(self, steps: [Step], extra_before: Int) -> Bool {
+  @trip.own_extra_metres - extra_before == (steps.last()?.added_metres else 0)
+    and every step in steps {
+      step.added_metres <= @trip.own_extra_metres - extra_before
+        and drives_on_from(@trip.start, @trip.route, step.from)
+    }
+}
+
+// If a van is due, and this call has a try left, this tries it on the road to `to`. A van stays due
+// until it has been parked.
+fn Recital.try_due_van(edit self, to: JunctionId, edit tries: Int) {
+  if tries >= van_tries_per_call { return }
+  index = @vans_due.find_where(roads => roads <= @trip.route.size) else return
+  tries += 1
+  if @try_to_park_van(to) { @vans_due.remove(index) }
+}
 
 // A van is never on a road that she has driven, or the review would show her driving through it.
 fn Recital.try_to_park_van(edit self, to: JunctionId) -> Bool {
