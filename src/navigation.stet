@@ -228,8 +228,10 @@ pub fn first_instruction(
     return (Instruction { call: :stop, at: position.at }, along)
   }
 
-  // The end of an unfinished route and "back" both need the car to be on the spot.
+  // No call drives to the end of an unfinished route, so the car goes there a road at a time.
   if along == way.size { return (Instruction { call: :carry_on, at: position.at }, 1) }
+
+  // "back" turns the car where it stands, so it's "ahead" until it gets to a U-turn further on.
   corner = stretch.positions[along]
   if corner.came_from == way[along] {
     call: Call = if along == 0 { :turn_round } else { :carry_on }

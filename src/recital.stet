@@ -1,7 +1,7 @@
 // A learner's attempt at one trip: her calls, the replies to them, and where she went wrong.
 import random { Rng }
 import ./calls { Call }
-import ./guide { Van, drives_on_from, is_drivable, position_after, van_is_between }
+import ./guide { drives_on_from, is_drivable, position_after }
 import ./moves
 import ./navigation { Instruction, Problem }
 import ./town { JunctionId, Landmark, Position, Town }
@@ -193,7 +193,8 @@ fn Recital.try_to_park_van(edit self, to: JunctionId) -> Bool {
 
 fn Recital.has_driven_between(self, a: JunctionId, b: JunctionId) -> Bool {
   claim result == any i, to in @trip.route {
-    van_is_between([Van { near: a, far: b }], position_after(@trip.start, @trip.route, i).at, to)
+    (position_after(@trip.start, @trip.route, i).at == a and to == b)
+      or (position_after(@trip.start, @trip.route, i).at == b and to == a)
   }
 
   var from = @trip.start.at
