@@ -265,14 +265,14 @@ test "her marks and known trips stay with their junctions, however the file's li
   var junctions = saltmarket_file.lines().filter(line => line.starts_with("junction"))
   rng.shuffle(edit junctions)
   others = saltmarket_file.lines().filter(line => not line.starts_with("junction"))
-  later = app.restarted_in(street_file.parse((junctions + others).join("\n")))
+  later = app.restarted_in(street_file.parse((junctions + others).join("\n")).town)
   expect later.marks() == app.marks() and later.known_by_name() == app.known_by_name()
 }
 
 fn two_stops(landmarks: Str) -> Town {
   street_file.parse(
     "junction a: 0 0\njunction b: 99 0\njunction c: 0 99\nstreet Ring: a b c a\n{landmarks}"
-  )
+  ).town
 }
 
 test "she knows a trip until she slips on it or gives it up" {
@@ -353,7 +353,7 @@ test "she goes on to the other trips from her logbook, and then to those of a ne
   app = app.restarted_in(town, later_seed)
   expect Set.of(first_five + app.drive_faultlessly(7)).size == 12
 
-  grown = street_file.parse("{saltmarket_file}landmark Zoo: h\nlandmark Bus Stop: a")
+  grown = street_file.parse("{saltmarket_file}landmark Zoo: h\nlandmark Bus Stop: a").town
   app = app.restarted_in(grown, later_seed)
   expect app.knowledge() == (12, 20)
   expect app.drive_faultlessly(8).all(title => title.contains("Zoo"))
@@ -372,7 +372,7 @@ fn App.start_between(edit self, from: Size, to: Size) {
 
 // She has driven these trips faultlessly, and then slipped at b from the Station to the Ferry.
 fn after_a_slip_at_b(seed: Int, known: [(Int, Int)]) -> App {
-  var app = App(street_file.parse(squareham() + "landmark Mill: b"), seed)
+  var app = App(street_file.parse(squareham() + "landmark Mill: b").town, seed)
   for (from, to) in known {
     app.start_between(from, to)
     app.take_the_best_way()
@@ -424,7 +424,7 @@ test "with twelve landmarks, her first 132 faultless trips all differ, whenever 
   seed: Int,
   before_restart: u8,
 ) {
-  town = street_file.parse(straight_street(12))
+  town = street_file.parse(straight_street(12)).town
   var app = App(town, seed)
   first = app.drive_faultlessly(min(Int(before_restart), 132))
   app = app.restarted_in(town, seed)

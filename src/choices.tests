@@ -40,7 +40,7 @@ fn bypass_beside_shops() -> Frozen<Town> {
   }
 
   text.add("street Parade: d {List.filled_by(10, i => "s{i}").join(" ")}\n")
-  Frozen.of(street_file.parse(text + "landmark Depot: d\nlandmark Pier: p"))
+  Frozen.of(street_file.parse(text + "landmark Depot: d\nlandmark Pier: p").town)
 }
 
 test "a slip on the last trip is practised, though the landmarks near it all lead elsewhere" (

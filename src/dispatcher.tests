@@ -38,14 +38,16 @@ test "a trip is repeated if it's the only one through a weak junction" {
 }
 
 test "a trip isn't set again under the name of another landmark at the same junction" (seed: Int) {
-  town = Frozen.of(street_file.parse("""
-    junction a: 0 0
-    junction b: 100 0
-    street High Street: a b
-    landmark Inn: a
-    landmark Bank: a
-    landmark Pier: b
-    """))
+  town = Frozen.of(
+    street_file.parse("""
+      junction a: 0 0
+      junction b: 100 0
+      street High Street: a b
+      landmark Inn: a
+      landmark Bank: a
+      landmark Pier: b
+      """).town
+  )
   var dispatcher = Dispatcher(town), coach = Coach(), rng = random.new(seed)
   fares = List.filled_by(10, _ => dispatcher.next_fare(edit coach, edit rng))
   for i in 1..fares.size { expect fares[i].from.at != fares[i - 1].from.at }

@@ -16,7 +16,7 @@ pub const escape = "\x1b"
 pub data Learner { app: App, session: ui.Session = ui.Session.new((80, 24)) }
 
 pub fn in_town(file: Str, seed: Int = 1) -> Learner {
-  Learner { app: App(street_file.parse(file), seed) }
+  Learner { app: App(street_file.parse(file).town, seed) }
 }
 
 pub fn in_saltmarket() -> Learner { Learner { app: App(saltmarket(), 1) } }

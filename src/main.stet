@@ -10,8 +10,9 @@ import extra/term_ui as ui
 import ./app { App }
 import ./invent
 import ./journal
+import ./logbook { Logbook }
 import ./logbook_file { LogbookFile, Origin }
-import ./street_file
+import ./street_file { StreetFile }
 import ./town { Town }
 import ./view
 
@@ -40,24 +41,39 @@ fn invented_town(number: Int) -> Town {
   Town { ..town, name: "{town.name} (town {number})" }
 }
 
-fn choose_town(options: Options) -> (Town, Origin) {
-  if options.file is some(file) {
-    town = street_file.parse(io.read_text(file.path()))
-    return (town, :street_file(town.name))
+fn set_up(options: Options, seed: Int) -> (App, LogbookFile?) {
+  match options.file {
+    some(file) => set_up_street_file(file.path(), options.log?.path(), seed)
+    none => set_up_invented_town(options.number, options.log?.path(), seed)
   }
-
-  number = options.number else Random.below(town_numbers)
-  (invented_town(number), :invented(number))
 }
 
-fn set_up(options: Options, seed: Int) -> (App, LogbookFile?) {
-  (town, origin) = choose_town(options)
-  log = options.log else return (App(town, seed), none)
-  if not town.is_named {
+fn set_up_street_file(path: Path, log: Path?, seed: Int) -> (App, LogbookFile?) {
+  StreetFile { town, has_town_line } = street_file.parse(io.read_text(path))
+  log_path = log else return (App(town, seed), none)
+  if not has_town_line {
     fail LogbookRefused { reason: "the street file needs a `town:` line" }
   }
 
-  (file, logbook) = logbook_file.open(log.path(), origin) catch e {
+  origin = Origin.street_file(town.name)
+  (file, logbook) = open_logbook(log_path, origin)
+  if file.origin != origin { fail wrong_town(file.origin) }
+  (App(town, seed, logbook), file)
+}
+
+// If she hasn't asked for a number, a logbook that has been begun chooses the town.
+fn set_up_invented_town(asked_for: Int?, log: Path?, seed: Int) -> (App, LogbookFile?) {
+  new_number = asked_for else Random.below(town_numbers)
+  log_path = log else return (App(invented_town(new_number), seed), none)
+
+  (file, logbook) = open_logbook(log_path, :invented(new_number))
+  :invented(number) = file.origin else fail wrong_town(file.origin)
+  if asked_for is not none and asked_for != number { fail wrong_town(file.origin) }
+  (App(invented_town(number), seed, logbook), file)
+}
+
+fn open_logbook(path: Path, origin: Origin) -> (LogbookFile, Logbook) {
+  logbook_file.open(path, origin) catch e {
     fail LogbookRefused {
       reason: match e {
         io.Error(error) => error.unquoted()
@@ -65,15 +81,14 @@ fn set_up(options: Options, seed: Int) -> (App, LogbookFile?) {
       },
     }
   }
+}
 
-  if file.origin == origin { return (App(town, seed, logbook), file) }
-  match copy file.origin {
-    :invented(number) if options.file is none and options.number is none =>
-      (App(invented_town(number), seed, logbook), file)
-    :invented(number) => fail LogbookRefused { reason: "it's for {invented_town(number).name}" }
-    :street_file(name) => fail LogbookRefused {
-      reason: "it's for {name}, and needs that town's street file",
-    }
+fn wrong_town(origin: Origin) -> LogbookRefused {
+  LogbookRefused {
+    reason: match origin {
+      :invented(number) => "it's for {invented_town(number).name}"
+      :street_file(name) => "it's for {name}, and needs that town's street file"
+    },
   }
 }
 

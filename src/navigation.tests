@@ -24,7 +24,7 @@ const crescent = """
 // Returns the junctions that a call drives to. The destination is d, and `car` is the junction
 // where the car is, after the one that it came from.
 fn roads(file: Str, car: Str, typed: Str) -> Text {
-  town = street_file.parse(file)
+  town = street_file.parse(file).town
   position = Position {
     at: id(car[car.size - 1..]),
     came_from: if car.size > 1 { id(car[..1]) } else { none },

@@ -13,7 +13,7 @@ fn terrace() -> Town {
     landmark Bank: a
     landmark Pier: b
     landmark Zoo: c
-    """)
+    """).town
 }
 
 fn faultless(from: Str = "a", to: Str = "b") -> PastTrip {

@@ -118,7 +118,7 @@ fn beside_a_bypass(typed: Str) -> Recital {
     text.add("street Lane: j{i - 1} bend{i} j{i}\nstreet Bypass: j{i - 1} j{i}\n")
   }
 
-  town = Frozen.of(street_file.parse(text + "landmark Inn: s\nlandmark Pier: j4"))
+  town = Frozen.of(street_file.parse(text + "landmark Inn: s\nlandmark Pier: j4").town)
   var recital = first_trip(town)
   type_calls(edit recital, typed)
   recital
@@ -171,17 +171,19 @@ test "no van is parked on a road that she has driven" {
 
 test "a van that would cut her off waits for a later road" {
   // The only way on from a is to b, where the van can block one side of a loop.
-  town = Frozen.of(street_file.parse("""
-    junction s: 0 0
-    junction a: 100 0
-    junction b: 200 0
-    junction c: 300 0
-    junction d: 250 100
-    street Main Road: s a b c
-    street Loop Lane: b d c
-    landmark Inn: s
-    landmark Pier: c
-    """))
+  town = Frozen.of(
+    street_file.parse("""
+      junction s: 0 0
+      junction a: 100 0
+      junction b: 200 0
+      junction c: 300 0
+      junction d: 250 100
+      street Main Road: s a b c
+      street Loop Lane: b d c
+      landmark Inn: s
+      landmark Pier: c
+      """).town
+  )
   var recital = first_trip(town, vans_due: [1])
   follow_hints(edit recital)
   expect drivers.vans_of(recital) == [(2, 3)] and recital.trip.route == [1, 2, 4, 3]
@@ -272,7 +274,7 @@ test "after any guesses among many vans, the hints lead her home" (seed: Int, gu
 }
 
 test "a van blocks a gentle fork like any other turning" {
-  town = Frozen.of(street_file.parse(fork_town() + "street Park Road: c d"))
+  town = Frozen.of(street_file.parse(fork_town() + "street Park Road: c d").town)
   var recital = first_trip(town, vans_due: [1])
   type_calls(edit recital, "north high,left mill,left mill")
   expect recital.exchanges.map(exchange => exchange.tone) == [:accepted, :blocked, :blocked]
@@ -281,7 +283,7 @@ test "a van blocks a gentle fork like any other turning" {
 
 test "a van blocks a gentle fork when a sign forbids the plain turning further on" {
   file = loop_town("street Mill Lane: b d c") + "street Park Road: a d\nno-turn: b c d"
-  town = Frozen.of(street_file.parse(file))
+  town = Frozen.of(street_file.parse(file).town)
   var recital = first_trip(town, vans_due: [1])
   type_calls(edit recital, "east high,left mill,left mill")
   expect recital.exchanges.map(exchange => exchange.tone) == [:accepted, :blocked, :blocked]
@@ -296,7 +298,8 @@ fn along_main_road(roads_before_loop: Size, vans_due: List<RoadCount>) -> Recita
   for i in 0..=loop_end + 1 { text.add("junction j{i}: {i * 100} 0\n") }
   text.add("street Main Road: {List.filled_by(loop_end + 2, i => "j{i}").join(" ")}\n")
   text.add("street Loop Lane: j{roads_before_loop} bend j{loop_end}\n")
-  town = Frozen.of(street_file.parse(text + "landmark Inn: j0\nlandmark Pier: j{loop_end + 1}"))
+  town =
+    Frozen.of(street_file.parse(text + "landmark Inn: j0\nlandmark Pier: j{loop_end + 1}").town)
   first_trip(town, vans_due)
 }
 

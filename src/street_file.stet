@@ -4,6 +4,9 @@ import ./moves
 import ./names
 import ./town { Coordinate, JunctionId, Landmark, Point, Town, Turn }
 
+// With no `town:` line, the town's name is only a stand-in.
+pub data StreetFile { town: Town, has_town_line: Bool }
+
 // `line` counts from 1, and is none if the file as a whole is at fault.
 pub data Invalid { line: Int?, reason: Text }
 
@@ -12,7 +15,8 @@ pub fn Invalid.message(self) -> Text {
 }
 
 type Reader {
-  town: Town = Town { name: "Unnamed town", is_named: false },
+  town: Town = Town { name: "Unnamed town" },
+  has_town_line: Bool = false,
   line: Int = 0,
   // The file's own names for its junctions, in the order of their ids.
   junctions: Map<Text, JunctionId> = Map(),
@@ -21,7 +25,7 @@ type Reader {
   landmark_keys: Set<Text> = Set(),
 }
 
-pub fn parse(text: Str) -> Town {
+pub fn parse(text: Str) -> StreetFile {
   var reader = Reader {}
   for index, line in text.trim_prefix("\u{feff}").lines() {
     reader.line = index + 1
@@ -29,7 +33,7 @@ pub fn parse(text: Str) -> Town {
   }
 
   reader.check_whole_town()
-  reader.town
+  StreetFile { town: reader.town, has_town_line: reader.has_town_line }
 }
 
 fn Reader.invalid(self, reason: Str) -> Invalid { Invalid { line: @line, reason } }
@@ -42,7 +46,7 @@ fn Reader.read_line(edit self, line: Str) {
   match kind {
     "town" if name.is_empty() and not values.is_empty() => {
       @town.name = values.join(" ")
-      @town.is_named = true
+      @has_town_line = true
     }
     "town" => fail @invalid("expected `town: NAME`")
     "junction" => @read_junction(name, values)

@@ -21,7 +21,7 @@ fn complaint(text: Str) -> Text {
 fn complaint_after_adding(lines: Str) -> Text { complaint("{small}\n{lines}") }
 
 test "the sample town has its streets, signs and landmarks" {
-  town = parse(saltmarket_file)
+  town = parse(saltmarket_file).town
   (b, c, f, g) = (1, 2, 5, 6)
   expect town.name == "Saltmarket" and town.junctions.size == 11
   expect town.road(b, f)?.street == "Mill Lane" and town.road(b, f)?.metres == 180
@@ -36,7 +36,7 @@ test "a file may come from a Windows editor" {
 }
 
 test "a street can take several lines, and keeps its first spelling" {
-  town = parse("{small}\njunction c: 200 0\nstreet high st: b c")
+  town = parse("{small}\njunction c: 200 0\nstreet high st: b c").town
   expect town.road(1, 2)?.street == "High Street"
 }
 

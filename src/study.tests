@@ -40,7 +40,7 @@ test roads_after {
 test "a street that's one-way only in part says so" {
   town = street_file.parse(
     "{saltmarket_file}\njunction l: 900 0\none-way The Quay: k l\nstreet Dock Road: l h"
-  )
+  ).town
   expect street_lesson(town, "The Quay").text
     .starts_with("The Quay is partly one-way, heading east.")
 }

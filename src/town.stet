@@ -28,8 +28,6 @@ pub type Refusal = no_road | no_entry | banned_turn
 
 pub data Town {
   name: Text,
-  // This is false if its street file has no `town:` line, so that `name` is only a stand-in.
-  is_named: Bool = true,
   junctions: List<Junction> = [],
   landmarks: List<Landmark> = [],
   banned_turns: Set<Turn> = Set(),

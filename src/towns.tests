@@ -4,7 +4,7 @@ import ./town { JunctionId, Town }
 
 pub const saltmarket_file: Str = embed "../towns/saltmarket.streets"
 
-pub fn saltmarket() -> Town { street_file.parse(saltmarket_file) }
+pub fn saltmarket() -> Town { street_file.parse(saltmarket_file).town }
 
 // Saltmarket's junctions have these names, in this order, and so do those of most small towns.
 const junction_names = "abcdefghijk"
@@ -77,7 +77,9 @@ pub fn straight_street(length: Int) -> Text {
   text
 }
 
-pub fn ribbon(length: Int) -> Frozen<Town> { Frozen.of(street_file.parse(straight_street(length))) }
+pub fn ribbon(length: Int) -> Frozen<Town> {
+  Frozen.of(street_file.parse(straight_street(length)).town)
+}
 
 // Returns the streets of a street file, with junctions `x,y` that are 100 m apart, and `0,0` in the
 // south-west. Each column is a two-way Avenue, and each row a two-way Street.

@@ -56,7 +56,7 @@ test "a van can't leave a one-way street to be driven into with no way out" {
     one-way Chute: c d a
     landmark Inn: a
     landmark Pier: b
-    """)
+    """).town
   var trip = Trip.begin(Frozen.of(town), 0, 1) else panic("a trap")
   expect not trip.park_van(3)
   expect trip.park_van(1)

@@ -15,7 +15,7 @@ const crossroads = """
   """
 
 fn ban_from_south(to: JunctionId) -> Text {
-  banned_turn(street_file.parse(crossroads), Turn { from: 3, via: 0, to })
+  banned_turn(street_file.parse(crossroads).town, Turn { from: 3, via: 0, to })
 }
 
 test ban_from_south {
@@ -25,7 +25,7 @@ test ban_from_south {
   4 => "Heading north on Mill Lane, there's no left turn into High Street."
 }
 
-fn place(at: JunctionId) -> Text { junction(street_file.parse(crossroads), at) }
+fn place(at: JunctionId) -> Text { junction(street_file.parse(crossroads).town, at) }
 
 test place {
   0 => "the corner of High Street and Mill Lane"
