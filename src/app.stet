@@ -19,7 +19,7 @@ pub type Screen =
   // She goes back to this review, or else to the map.
   | progress(Frozen<Progress>, Frozen<Review>?)
 
-// A save is due as soon as the logbook has a new entry, if it's kept in a file.
+// A save is due from when the logbook has a new entry until main has dealt with it.
 pub type Saving = done | due | failed(reason: Text)
 
 // The state is copied at every key, so whatever grows with the town or the logbook is Frozen.

@@ -92,9 +92,11 @@ fn wrong_town(origin: Origin) -> LogbookRefused {
   }
 }
 
-fn save(edit app: App, file: LogbookFile) {
+// With no file there's nothing to write, so the save is done at once.
+fn save(edit app: App, file: LogbookFile?) {
   app.saving = :done
-  file.save(app.logbook) catch e {
+  opened = file else return
+  opened.save(app.logbook) catch e {
     app.saving = :failed(match e {
       io.Error(error) => "{error.reason}"
       journal.Unusable(problem) => "the logbook can't be used, as {problem.reason}"
@@ -110,13 +112,13 @@ fn run_on_screen(edit app: App, file: LogbookFile?) -> ui.Ending {
       view.show(edit draft)
 
       // This is still the pass that took the key, so the review hasn't been painted yet.
-      if draft.saving is :due and file is some(opened) { save(edit draft, opened) }
+      if draft.saving is :due { save(edit draft, file) }
     })
   })
 
   // There may be room by now, and no later save will make up for it.
-  if app.saving is not :done and file is some(opened) {
-    save(edit app, opened)
+  if app.saving is not :done {
+    save(edit app, file)
     if app.saving is :failed(reason) { io.print_error("recite: Not saved: {reason}") }
   }
 

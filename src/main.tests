@@ -2,7 +2,7 @@
 import sockets { FakeSignals }
 import system { FakeDisk, FakeEnv, FakeLog, FakeStdin, FakeStdout }
 import unix { FakeTerminal }
-import ./towns { saltmarket_file }
+import ./towns { saltmarket, saltmarket_file }
 
 with Env = FakeEnv.new(),
   Fs, Disk, FileInfo, FileControl = FakeDisk.new(),
@@ -64,6 +64,14 @@ test "a mistake in a street file is reported with its line" {
 test "a missing file or a wrong option is refused before the screen opens" {
   expect run_with(each("missing.streets", "--town x", "home.streets --town 7")) == 2
   expect Stdout.out.is_empty()
+}
+
+test "with no logbook, a save doesn't stay due" {
+  run_as_written()
+  var app = App(saltmarket(), 1)
+  for (delay, keys) in [(1s, "\r"), (2s, "\x1b"), (3s, "q")] { Stdin.after(delay, keys) }
+  expect run_on_screen(edit app, none) is :quit
+  expect app.logbook.trips().size == 1 and app.saving is :done
 }
 
 // Starts a trip, types the keys, and returns whether that ended it.
