@@ -47,3 +47,15 @@ test "the map and the review name every key, within 80 columns" {
   expect plain_lines(learner.press("\r" + escape)).last()
     == "Enter next trip m map p progress ↑↓ scroll q quit"
 }
+
+const readme: Str = embed "../README.md"
+
+fn unindented(lines: [Str]) -> Text { lines.map(line => line.trim()).join("\n") }
+
+test "README.md's first trip runs as it's shown" {
+  var learner = setting_off()
+  replies = learner.press("east Abbey Road\rright Kiln Hill\rright Rope Walk\r").lines()[10..15]
+  review = learner.press("\r").lines()[..20]
+  shown = unindented(readme.lines())
+  for lines in [replies, review] { expect shown.contains(unindented(lines)) }
+}
